@@ -1,0 +1,33 @@
+// The stroll. A lap takes an hour, and goes along each line in turn, from its back to its counter.
+import ./clock { hour, minute }
+
+// The five windows, in the order that they're passed. The code calls them desks, because `Window`
+// is the browser's.
+pub table Desk | title: Str {
+  photo        | "Photo"
+  tax          | "Tax"
+  health       | "Health"
+  records      | "Records"
+  notary       | "Notary"
+}
+
+pub const lap = hour
+
+// The time spent beside each line. The last part of it is spent in front of the counter.
+pub const stretch = lap / 5
+pub const counter_time = 4 * minute
+
+pub fn nearest(now: Int) -> Desk { Desk.all[now.floor_mod(lap) / stretch] }
+
+pub fn is_at_counter(desk: Desk, now: Int) -> Bool {
+  nearest(now) == desk and now.floor_mod(stretch) >= stretch - counter_time
+}
+
+// When the player reaches this counter, on the first pass that isn't over yet.
+pub fn arrival(desk: Desk, now: Int) -> Int {
+  claim is_at_counter(desk, result) and not is_at_counter(desk, result - 1)
+  claim now < result + counter_time <= now + lap
+
+  last_chance = (Int(desk) + 1) * stretch - 1
+  now + (last_chance - now).floor_mod(lap) + 1 - counter_time
+}
