@@ -1,0 +1,194 @@
+// One visit to the office. Only two things change it: time passes, or the player presses.
+import ./circuit { Desk, is_at_counter, nearest }
+import ./line { Foot, Holder, Line }
+import ./office { Office }
+
+// A neighbor who finds this many places in a line waits for room. The player can always join.
+pub const full_line = 6
+
+// A shoe whose turn has passed is set aside by its window, until the player comes for it.
+pub type Spot = worn | in_line(Desk) | set_aside(Desk)
+
+// What a press does. The last three change nothing, and say why.
+pub type Move = drop(Foot) | reclaim(Foot) | keep_walking | already_stamped | barefoot
+
+pub type Happening = dropped | called | stamped | turned_away | missed | withdrawn | fetched
+pub data Entry { at: Int, what: Happening, desk: Desk, foot: Foot }
+
+pub type Visit {
+  pub readonly office: Office,
+  pub readonly now: Int,
+  pub readonly log: List<Entry>,
+  lines: [Line; 5],
+  shoes: [Spot; 2],
+  stamps: [Bool; 5],
+
+  // How many of each clerk's neighbors have joined the line so far.
+  admitted: [Int; 5] = [0; 5],
+}
+  // Each of the two shoes is in exactly one spot. It holds one place in the line that it was left
+  // in, and none in any other.
+  claim every foot: Foot {
+    every desk: Desk {
+      @lines[Int(desk)].held_by(foot) == if @shoes[Int(foot)] == :in_line(desk) { 1 } else { 0 }
+    }
+  }
+  // The form never has a stamp without those that it needs.
+  claim every desk: Desk {
+    if @stamps[Int(desk)] {
+      every need in @office.clerk(desk).needs { @stamps[Int(need)] }
+    }
+  }
+
+pub fn Visit.new(take office: Office) -> Visit {
+  claim every foot: Foot { result.spot(foot) == :worn }
+  claim every desk: Desk { not result.has_stamp(desk) }
+
+  lines = [Line(), Line(), Line(), Line(), Line()]
+  var visit = Visit { office, now: 0, log: [], lines, shoes: [:worn, :worn], stamps: [false; 5] }
+  for desk in Desk.all {
+    for _ in 0..full_line { visit.admit_neighbor(desk) }
+  }
+
+  visit
+}
+
+pub fn Visit.line(self, desk: Desk) -> read Line { @lines[Int(desk)] }
+pub fn Visit.spot(self, foot: Foot) -> Spot { @shoes[Int(foot)] }
+pub fn Visit.has_stamp(self, desk: Desk) -> Bool { @stamps[Int(desk)] }
+
+pub fn Visit.has_papers_for(self, desk: Desk) -> Bool {
+  @office.clerk(desk).needs.all(need => @has_stamp(need))
+}
+
+pub fn Visit.is_won(self) -> Bool { @stamps.all(is_stamped => is_stamped) }
+pub fn Visit.is_over(self) -> Bool { @is_won() or @now >= @office.closes_at }
+
+pub fn Visit.shoe_at(self, spot: Spot) -> Foot? {
+  if @spot(:left) == spot { :left } else if @spot(:right) == spot { :right } else { none }
+}
+
+pub fn Visit.move(self) -> Move {
+  desk = nearest(@now)
+  if @line(desk).called() is not none and @has_papers_for(desk) { return :keep_walking }
+  if @shoe_at(:in_line(desk)) is some(foot) { return :reclaim(foot) }
+  if @shoe_at(:set_aside(desk)) is some(foot) { return :reclaim(foot) }
+  if @has_stamp(desk) { return :already_stamped }
+  if @shoe_at(:worn) is some(foot) { :drop(foot) } else { :barefoot }
+}
+
+pub fn Visit.press(edit self) {
+  claim @stamps == old @stamps and @now == old @now and identical(@office, old @office)
+  claim if old @is_over() { identical(self, old self) }
+  claim every other: Desk {
+    other == nearest(@now) or @line(other) == (old self).line(other)
+  }
+
+  if @is_over() { return }
+  desk = nearest(@now)
+  match @move() {
+    :drop(foot) => {
+      @lines[Int(desk)].join(:shoe(foot), @office.patience)
+      @shoes[Int(foot)] = :in_line(desk)
+      @record(:dropped, desk, foot)
+    }
+    :reclaim(foot) => {
+      @record(if @spot(foot) is :in_line(_) { :withdrawn } else { :fetched }, desk, foot)
+      @put_on(foot)
+    }
+    :keep_walking | :already_stamped | :barefoot => return
+  }
+}
+
+pub fn Visit.tick(edit self) {
+  // A stamp is given exactly when the player is at the counter, during their turn, with the stamps
+  // that it needs, before closing. No stamp is ever taken away.
+  claim every desk: Desk {
+    @has_stamp(desk)
+      == ((old self).has_stamp(desk) or (meets_clerk(old self, desk) and has_needs(old self, desk)))
+  }
+
+  // Whether or not the clerk stamps the form, the place is gone and the shoe is back on.
+  claim every desk: Desk {
+    if meets_clerk(old self, desk) and (old self).line(desk).called() is some(foot) {
+      @spot(foot) == :worn
+    }
+  }
+
+  claim identical(@office, old @office)
+  claim if old @is_over() { identical(self, old self) }
+
+  if @is_over() { return }
+  if is_at_counter(nearest(@now), @now) { @step_up(nearest(@now)) }
+  if @is_won() { return }
+
+  @now += 1
+  @serve_lines()
+}
+
+spec fn meets_clerk(visit: Visit, desk: Desk) -> Bool {
+  places = visit.line(desk).places
+  not visit.is_over()
+    and is_at_counter(desk, visit.now)
+    and places.size > 0
+    and places[0].holder is :shoe(_)
+}
+
+spec fn has_needs(visit: Visit, desk: Desk) -> Bool {
+  every need in visit.office.clerk(desk).needs { visit.stamps[Int(need)] }
+}
+
+fn Visit.step_up(edit self, desk: Desk) {
+  foot = @line(desk).called() else return
+  @put_on(foot)
+  if @has_papers_for(desk) {
+    @stamps[Int(desk)] = true
+    @record(:stamped, desk, foot)
+  } else {
+    @record(:turned_away, desk, foot)
+  }
+}
+
+fn Visit.serve_lines(edit self) {
+  // A shoe is set aside when its turn runs out, and otherwise stays where it is.
+  claim every foot: Foot { @spot(foot) == spot_after_serving(old self, foot, 5) }
+
+  for done, desk in Desk.all {
+    invariant every foot: Foot { @spot(foot) == spot_after_serving(old self, foot, done) }
+    invariant every later in done..5 { identical(@lines[later], old @lines[later]) }
+
+    @serve(desk)
+    @admit_neighbor(desk)
+  }
+}
+
+spec fn spot_after_serving(visit: Visit, foot: Foot, lines_served: Int) -> Spot {
+  :in_line(desk) = visit.spot(foot) else return visit.spot(foot)
+  waiting = visit.line(desk)
+  runs_out = waiting.called() == foot and waiting.spent + 1 >= waiting.places[0].turn_length
+  if runs_out and Int(desk) < lines_served { :set_aside(desk) } else { :in_line(desk) }
+}
+
+fn Visit.serve(edit self, desk: Desk) {
+  if @line(desk).spent == 0 and @line(desk).called() is some(foot) { @record(:called, desk, foot) }
+  if @lines[Int(desk)].serve() is some(:shoe(foot)) {
+    @shoes[Int(foot)] = :set_aside(desk)
+    @record(:missed, desk, foot)
+  }
+}
+
+fn Visit.admit_neighbor(edit self, desk: Desk) {
+  neighbor = @office.clerk(desk).neighbors.get(@admitted[Int(desk)]) else return
+  if neighbor.comes_at > @now or @line(desk).places.size >= full_line { return }
+  @lines[Int(desk)].join(:neighbor(neighbor), neighbor.takes)
+  @admitted[Int(desk)] += 1
+}
+
+fn Visit.put_on(edit self, foot: Foot) {
+  if @spot(foot) is :in_line(desk) { @lines[Int(desk)].withdraw(foot) }
+  @shoes[Int(foot)] = :worn
+}
+
+fn Visit.record(edit self, what: Happening, desk: Desk, foot: Foot) {
+  @log.push(Entry { at: @now, what, desk, foot })
+}
