@@ -1,6 +1,7 @@
 // What can be told about a turn by looking at the line. It never reads how long a neighbor will
 // really take.
 import ./circuit { Desk, arrival }
+import ./clock { minute }
 import ./crowd { leeway, usual_time }
 import ./visit { Visit }
 
@@ -27,6 +28,12 @@ pub fn forecast(visit: Visit, desk: Desk) -> Forecast {
   }
 
   Forecast { start, turn_length, meeting, odds: odds(meeting is not none, could_differ) }
+}
+
+// The usual wait to the nearest five minutes, as it's chalked on the window's slate.
+pub fn minutes_to_wait(visit: Visit, desk: Desk) -> Int {
+  step = 5 * minute
+  (turn_start(visit, desk).usual - visit.now + step / 2) / step * 5
 }
 
 table odds(usually_meets: Bool, could_differ: Bool) -> Odds {

@@ -1,0 +1,41 @@
+// The whole picture, from back to front.
+import ../rules/circuit { Desk, counter_time, nearest, stretch }
+import ../rules/visit { Visit }
+import ./grounds { Backdrop, Sky, Tree }
+import ./kiosk { Kiosk }
+import ./layout { on_path, path_between, plot }
+
+pub view Courtyard(visit: Visit, has_chalk: Bool) {
+  <svg
+    class="courtyard"
+    viewBox="0 0 {layout.width} {layout.height}"
+    role="img"
+    aria-label="A courtyard with five windows round an orange tree"
+  >
+    <Sky day_done={F64(visit.now) / F64(visit.office.closes_at)}/>
+    <Backdrop/>
+    for desk in Desk.all {
+      <Carpet desk={desk} is_nearest={desk == nearest(visit.now)}/>
+    }
+    <Tree/>
+    for desk in Desk.all {
+      <Kiosk visit={visit} desk={desk} has_chalk={has_chalk}/>
+    }
+  </svg>
+}
+
+// A line's strip of ground and its stretch of the path, which ends on the mat at its counter.
+view Carpet(desk: Desk, is_nearest: Bool) {
+  live end = (Int(desk) + 1) * stretch
+  live mat = on_path(F64(@end - counter_time / 2))
+
+  <g class="carpet desk-{desk.name}" class.nearest={is_nearest}>
+    <g class="tint">
+      <path d={plot(desk).curve()}/>
+      <path class="link" d="M {plot(desk).front.pair()} L {@mat.pair()}"/>
+      <polyline points={path_between(@end - stretch, @end)}/>
+    </g>
+    <polyline class="mat" points={path_between(@end - counter_time, @end)}/>
+    <polyline class="weave" points={path_between(@end - counter_time + 1, @end - 1)}/>
+  </g>
+}

@@ -1,0 +1,21 @@
+// On the first day, the lines start with these stacks of folders, from the front.
+//   Photo 2 3, Tax 1 1 1 2, Health 1 2 2 1 2 1, Records 2 3, Notary 2 1 2 2 3
+import test_tabs { css, open_tab }
+
+with test_tabs
+
+test "each slate shows ten minutes for each folder in its line" {
+  tab = open_tab("/")
+  expect tab.texts(css(".kiosk .name")) == ["Photo", "Tax", "Health", "Records", "Notary"]
+  expect tab.texts(css(".slate .minutes")) == ["50", "50", "90", "50", "100"]
+}
+
+test "each window shows the stamps that it needs" {
+  tab = open_tab("/")
+  expect tab.count(css(".needs .emblem")) == 4
+  for (desk, need) in [
+    ("health", "tax"), ("health", "records"), ("notary", "photo"), ("notary", "tax"),
+  ] {
+    expect tab.count(css(".kiosk.desk-{desk} .needs .desk-{need}:not(.inked)")) == 1
+  }
+}
