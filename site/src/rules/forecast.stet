@@ -3,6 +3,8 @@
 import ./circuit { Desk, arrival }
 import ./clock { minute }
 import ./crowd { leeway, usual_time }
+import ./line { Load }
+import ./office { Pace }
 import ./visit { Visit }
 
 // The chance of being at the counter during the turn. It says nothing about having the stamps.
@@ -34,6 +36,11 @@ pub fn forecast(visit: Visit, desk: Desk) -> Forecast {
 pub fn minutes_to_wait(visit: Visit, desk: Desk) -> Int {
   step = 5 * minute
   (turn_start(visit, desk).usual - visit.now + step / 2) / step * 5
+}
+
+// A stack goes down as the clerk works through it. Its last folder stays until the turn is over.
+pub fn load_left(load: Load, pace: Pace, spent: Int) -> Load {
+  if load is :folders(count) { :folders(max(1, count - spent / pace.per_folder)) } else { load }
 }
 
 table odds(usually_meets: Bool, could_differ: Bool) -> Odds {

@@ -3,6 +3,8 @@ import ../rules/circuit { Desk, counter_time, nearest, stretch }
 import ../rules/visit { Visit }
 import ./grounds { Backdrop, Sky, Tree }
 import ./kiosk { Kiosk }
+import ./neighbors { Neighbors }
+import ./queue { Queue }
 import ./layout { on_path, path_between, plot }
 
 pub view Courtyard(visit: Visit, has_chalk: Bool) {
@@ -21,6 +23,8 @@ pub view Courtyard(visit: Visit, has_chalk: Bool) {
     for desk in Desk.all {
       <Kiosk visit={visit} desk={desk} has_chalk={has_chalk}/>
     }
+    <Neighbors visit={visit}/>
+    for desk in Desk.all { <Queue visit={visit} desk={desk}/> }
   </svg>
 }
 

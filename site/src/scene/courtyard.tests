@@ -19,3 +19,10 @@ test "each window shows the stamps that it needs" {
     expect tab.count(css(".kiosk.desk-{desk} .needs .desk-{need}:not(.inked)")) == 1
   }
 }
+
+test "every stack of folders is drawn, and has an owner" {
+  tab = open_tab("/")
+  expect Desk.all.map(desk => tab.count(css(".queue.desk-{desk.name} .place"))) == [2, 4, 6, 2, 5]
+  expect Desk.all.map(desk => tab.count(css(".queue.desk-{desk.name} .folder"))) == [5, 5, 9, 5, 10]
+  expect tab.count(css(".neighbor")) == 19 and tab.count(css(".neighbor.up")) == 5
+}
