@@ -1,9 +1,20 @@
-import ./rules/calendar { days }
-import ./rules/visit { Visit }
+import ./panel/big_button { BigButton }
+import ./play
 import ./scene/courtyard { Courtyard }
+import ./wording { news }
 
 view Page() {
-  <main>
-    <div class="stage"><Courtyard visit={Visit(days[0].office())} has_chalk={true}/></div>
+  <main class="light">
+    <div class="stage" role="presentation" on.click={play.press()}>
+      <Courtyard key={play.day_number}/>
+      <p class="news" role="status">
+        if play.phase == :paused {
+          "Paused. Take your time to plan."
+        } else if play.visit.log.last() is some(entry) {
+          {news(entry)}
+        }
+      </p>
+    </div>
+    <div class="panel"><BigButton/></div>
   </main>
 }

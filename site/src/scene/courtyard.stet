@@ -1,30 +1,32 @@
 // The whole picture, from back to front.
 import ../rules/circuit { Desk, counter_time, nearest, stretch }
-import ../rules/visit { Visit }
+import ../play
+import ./walker { Walker }
 import ./grounds { Backdrop, Sky, Tree }
 import ./kiosk { Kiosk }
 import ./neighbors { Neighbors }
 import ./queue { Queue }
 import ./layout { on_path, path_between, plot }
 
-pub view Courtyard(visit: Visit, has_chalk: Bool) {
+pub view Courtyard() {
   <svg
     class="courtyard"
     viewBox="0 0 {layout.width} {layout.height}"
     role="img"
     aria-label="A courtyard with five windows round an orange tree"
   >
-    <Sky day_done={F64(visit.now) / F64(visit.office.closes_at)}/>
+    <Sky day_done={F64(play.visit.now) / F64(play.visit.office.closes_at)}/>
     <Backdrop/>
     for desk in Desk.all {
-      <Carpet desk={desk} is_nearest={desk == nearest(visit.now)}/>
+      <Carpet desk={desk} is_nearest={desk == nearest(play.visit.now)}/>
     }
     <Tree/>
     for desk in Desk.all {
-      <Kiosk visit={visit} desk={desk} has_chalk={has_chalk}/>
+      <Kiosk visit={play.visit} desk={desk} has_chalk={play.day.has_chalk}/>
     }
-    <Neighbors visit={visit}/>
-    for desk in Desk.all { <Queue visit={visit} desk={desk}/> }
+    <Neighbors visit={play.visit}/>
+    for desk in Desk.all { <Queue visit={play.visit} desk={desk}/> }
+    <Walker visit={play.visit} ticks={F64(play.visit.now) + play.tick_share}/>
   </svg>
 }
 

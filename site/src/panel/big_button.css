@@ -1,0 +1,17 @@
+.big {
+  width: 100%;
+  height: 3.75rem;
+  flex: none;
+  border: 0;
+  border-radius: 1rem;
+  background: var(--shoe);
+  box-shadow: 0 5px 0 #8a1a17;
+  color: #fff;
+  font-size: 1.2rem;
+  font-weight: 700;
+  touch-action: manipulation;
+  user-select: none;
+}
+
+.big:active { translate: 0 4px; box-shadow: 0 1px 0 #8a1a17; }
+.big.idle { background: #ecdcbd; box-shadow: 0 5px 0 #d3bd94; color: var(--faint-ink); translate: none; }

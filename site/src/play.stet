@@ -1,0 +1,79 @@
+// The visit that's on the screen, and the loop that moves it on.
+import ./rules/calendar { days }
+import ./rules/visit { Visit }
+
+// A lap takes 20 seconds.
+const ticks_a_second = 15.0
+const hurry_factor = 3.0
+
+// A page that stalls picks up where it was, so that no turn goes by unseen.
+const longest_frame_ms = 250.0
+
+pub type Phase = ready | strolling | paused | over
+
+pub var day_number = 0
+pub var visit = Visit(days[0].office())
+pub var phase = Phase.ready
+pub var is_hurrying = false
+
+// The part of the next tick that has gone by, which keeps the walk smooth.
+pub var tick_share = 0.0
+
+pub live day = days[@day_number]
+
+pub fn open_day(number: Int) {
+  @day_number = number
+  @visit = Visit(days[number].office())
+  @phase = :ready
+  @is_hurrying = false
+  @tick_share = 0.0
+}
+
+pub fn restart() { open_day(@day_number) }
+
+// The game's one button.
+pub fn press() {
+  match @phase {
+    :ready | :paused => @phase = :strolling
+    :strolling => @visit.press()
+    :over => return
+  }
+}
+
+pub fn pause() {
+  if @phase == :strolling { @phase = :paused }
+}
+
+pub fn toggle_pause() {
+  if @phase == :paused { @phase = :strolling } else { pause() }
+}
+
+pub fn toggle_hurry() { @is_hurrying = not @is_hurrying }
+
+task stroll {
+  run while @phase == :strolling
+
+  var last_frame = await Window.next_frame()
+  while not @visit.is_over() {
+    frame = await Window.next_frame()
+    advance(min(frame - last_frame, longest_frame_ms) / 1000.0)
+    last_frame = frame
+  }
+
+  @phase = :over
+}
+
+fn advance(seconds: F64) {
+  @tick_share += seconds * ticks_a_second * if @is_hurrying { hurry_factor } else { 1.0 }
+  while @tick_share >= 1.0 {
+    @tick_share -= 1.0
+    @visit.tick()
+  }
+}
+
+task pause_when_away {
+  loop {
+    await Window.wait_for(["blur", "visibilitychange"])
+    pause()
+  }
+}

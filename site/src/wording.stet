@@ -1,0 +1,29 @@
+// What the page says about a visit.
+import ./rules/circuit { Desk, nearest }
+import ./rules/visit { Entry, Visit }
+
+// What a press would do now, or why it would do nothing.
+pub fn move_label(visit: Visit) -> Text {
+  title = nearest(visit.now).title
+  match visit.move() {
+    :drop(_) => "Leave a shoe at {title}"
+    :reclaim(foot) if visit.spot(foot) is :in_line(_) => "Take your shoe out of line"
+    :reclaim(_) => "Fetch your shoe"
+    :keep_walking => "Your turn! Walk on to the mat"
+    :already_stamped => "{title} is done"
+    :barefoot => "No shoes left"
+  }
+}
+
+pub fn news(entry: Entry) -> Text {
+  title = entry.desk.title
+  match entry.what {
+    :dropped => "Your {entry.foot.name} shoe holds a place at {title}."
+    :called => "{title} is calling for the red shoe!"
+    :stamped => "Thunk! {title} stamped your form."
+    :turned_away => "{title} turned you away for want of a stamp."
+    :missed => "You missed your turn at {title}. Fetch that shoe."
+    :withdrawn => "You gave up your place at {title}."
+    :fetched => "You have your {entry.foot.name} shoe back."
+  }
+}
