@@ -1,6 +1,5 @@
 main { display: grid; grid-template-columns: minmax(0, 1fr) 24rem; height: 100dvh; }
 .stage { position: relative; min-height: 0; }
-.panel { display: flex; flex-direction: column; gap: 0.75rem; padding: 1rem; }
 
 .news {
   position: absolute;

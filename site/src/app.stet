@@ -1,4 +1,4 @@
-import ./panel/big_button { BigButton }
+import ./panel/panel { Panel }
 import ./play
 import ./scene/courtyard { Courtyard }
 import ./wording { news }
@@ -15,6 +15,6 @@ view Page() {
         }
       </p>
     </div>
-    <div class="panel"><BigButton/></div>
+    <Panel/>
   </main>
 }

@@ -27,3 +27,21 @@ pub fn news(entry: Entry) -> Text {
     :fetched => "You have your {entry.foot.name} shoe back."
   }
 }
+
+// Such as "Photo, Tax and Health".
+fn titles(desks: [Desk]) -> Text {
+  last = desks.last() else return ""
+  others = desks[..desks.size - 1].map(desk => desk.title).join(", ")
+  if others.is_empty() { last.title } else { "{others} and {last.title}" }
+}
+
+fn missing_stamps(visit: Visit, desk: Desk) -> List<Desk> {
+  visit.office.clerk(desk).needs.filter(need => not visit.has_stamp(need))
+}
+
+// A box on the form, for a screen reader.
+pub fn box_label(visit: Visit, desk: Desk) -> Text {
+  if visit.has_stamp(desk) { return "{desk.title}: stamped" }
+  if visit.has_papers_for(desk) { return "{desk.title}: ready to stamp" }
+  "{desk.title}: needs {titles(missing_stamps(visit, desk))}"
+}

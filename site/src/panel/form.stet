@@ -1,0 +1,68 @@
+// The player's form. Its boxes are laid out as a chart of who needs whose stamp.
+import ../emblem { Emblem }
+import ../rules/circuit { Desk }
+import ../rules/office { Office }
+import ../rules/visit { Visit }
+import ../scene/layout { Point, point }
+import ../scene/props { Sneaker }
+import ../wording { box_label }
+
+const width = 340.0
+const height = 190.0
+const row_height = 62.0
+
+// The length of the longest chain of stamps that has to come before this one.
+fn depth(office: Office, desk: Desk) -> Int {
+  office.clerk(desk).needs.map(need => depth(office, need) + 1).max() else 0
+}
+
+fn box_center(office: Office, desk: Desk) -> Point {
+  depths = Desk.all.map(other => depth(office, other))
+  (column, columns) = (depths[Int(desk)], (depths.max() else 0) + 1)
+  row = depths[..Int(desk)].count(other => other == column)
+  rows = depths.count(other => other == column)
+  x = width * (F64(column) + 0.5) / F64(columns)
+  point(x, height / 2.0 - 7.0 + row_height * (F64(row) - F64(rows - 1) / 2.0))
+}
+
+pub view Form(visit: Visit, permit: Str) {
+  <section class="form" aria-label="Your form">
+    <h2><small>"Application to "</small>{permit}</h2>
+    <svg viewBox="0 0 {width} {height}" role="list">
+      for desk in Desk.all {
+        for need in visit.office.clerk(desk).needs {
+          <Arrow visit={visit} need={need} desk={desk}/>
+        }
+      }
+      for desk in Desk.all { <StampBox visit={visit} desk={desk}/> }
+    </svg>
+  </section>
+}
+
+view Arrow(visit: Visit, need: Desk, desk: Desk) {
+  live from = box_center(visit.office, need)
+  live to = box_center(visit.office, desk)
+  live middle = (@from.x + @to.x) / 2.0
+
+  <path
+    class="arrow desk-{need.name}"
+    class.met={visit.has_stamp(need)}
+    d="M{@from.x + 24.0} {@from.y} C{@middle} {@from.y} {@middle} {@to.y} {@to.x - 25.0} {@to.y} m-5 -4l5 4l-5 4"
+  />
+}
+
+view StampBox(visit: Visit, desk: Desk) {
+  live has_shoe = visit.shoe_at(:in_line(desk)) is not none
+
+  <g
+    class="box desk-{desk.name}"
+    class.stamped={visit.has_stamp(desk)}
+    transform={box_center(visit.office, desk).translation()}
+    role="listitem"
+    aria-label={box_label(visit, desk)}
+  >
+    <g class="mark"><Emblem desk={desk} is_inked={visit.has_stamp(desk)}/></g>
+    <text y="34">{desk.title}</text>
+    if @has_shoe { <g transform="translate(20 -7) scale(0.62)"><Sneaker/></g> }
+  </g>
+}

@@ -1,0 +1,46 @@
+import test_tabs { BrowserTab, css, wait }
+import ../playing { open_game, start_game, stroll_for, text }
+import ../rules/circuit { Desk }
+
+with test_tabs
+
+fn boxes(tab: BrowserTab, attribute: Str) -> List<Text> {
+  Desk.all.filter_map(desk => tab.attribute(css(".box.desk-{desk.name}"), attribute))
+}
+
+test "the clock and the time left add up to closing time" {
+  tab = start_game()
+  stroll_for(100)
+  wait(300ms)
+  expect text(tab, ".day-clock strong, .day-clock span")
+    == "10:40 | 5 h 20 min left | Closes at 4:00"
+}
+
+test "the form puts each window to the right of those that it needs, with an arrow from each" {
+  tab = open_game()
+  expect boxes(tab, "transform") == [
+    "translate(85.0 26.0)",
+    "translate(85.0 88.0)",
+    "translate(255.0 57.0)",
+    "translate(85.0 150.0)",
+    "translate(255.0 119.0)",
+  ]
+  expect Desk.all.map(desk => tab.count(css(".arrow.desk-{desk.name}"))) == [1, 2, 0, 1, 0]
+  expect tab.attribute(css(".arrow.desk-records"), "d")
+    == "M109 150 C170 150 170 57 230 57 m-5 -4l5 4l-5 4"
+}
+
+test "the form shows where a shoe is, and then its stamp" {
+  tab = start_game()
+  tab.click("Leave a shoe at Photo")
+  expect tab.count(css(".box .sneaker")) == 1 and tab.count(css(".box.desk-photo .sneaker")) == 1
+  stroll_for(70)
+  expect boxes(tab, "aria-label") == [
+    "Photo: stamped",
+    "Tax: ready to stamp",
+    "Health: needs Tax and Records",
+    "Records: ready to stamp",
+    "Notary: needs Tax",
+  ]
+  expect tab.count(css(".box .inked")) == 1 and tab.count(css(".box .sneaker")) == 0
+}
