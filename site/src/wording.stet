@@ -1,5 +1,7 @@
 // What the page says about a visit.
 import ./rules/circuit { Desk, nearest }
+import ./rules/clock { time_of_day }
+import ./rules/forecast { Ahead, Forecast }
 import ./rules/visit { Entry, Visit }
 
 // What a press would do now, or why it would do nothing.
@@ -44,4 +46,34 @@ pub fn box_label(visit: Visit, desk: Desk) -> Text {
   if visit.has_stamp(desk) { return "{desk.title}: stamped" }
   if visit.has_papers_for(desk) { return "{desk.title}: ready to stamp" }
   "{desk.title}: needs {titles(missing_stamps(visit, desk))}"
+}
+
+pub fn timing_advice(outlook: Forecast) -> Text {
+  if outlook.meeting is some(at) {
+    opinion = if outlook.odds == :sure { "Good timing" } else { "Likely, but tight" }
+    return "{opinion}: you’re served at {time_of_day(at)}."
+  }
+
+  if outlook.odds == :doubtful {
+    "You’ll probably miss this turn."
+  } else {
+    "You won’t be here for this turn."
+  }
+}
+
+pub fn stamp_advice(visit: Visit, desk: Desk) -> Text {
+  if visit.office.clerk(desk).needs.is_empty() { return "This window needs no other stamps." }
+  if visit.has_papers_for(desk) { return "You have the stamps that it needs." }
+  "You’ll need {titles(missing_stamps(visit, desk))} by then."
+}
+
+// The loads in a line, for a screen reader.
+pub fn loads_label(ahead: [Ahead]) -> Text {
+  loads = ahead.map(one => match one.load {
+    :folders(count) => count.with_noun("folder", "folders")
+    :parcel => "a parcel"
+    :pillow => "a pillow"
+  })
+
+  if loads.is_empty() { "Nobody is ahead" } else { "Ahead: {loads.join(", ")}" }
 }

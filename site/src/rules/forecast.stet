@@ -50,20 +50,37 @@ table odds(usually_meets: Bool, could_differ: Bool) -> Odds {
   false | false => :hopeless
 }
 
-fn turn_start(visit: Visit, desk: Desk) -> Start {
+// What's left of a neighbor's load, and the time that it may still take.
+pub data Ahead { load: Load, shortest: Int, usual: Int, longest: Int }
+
+// Everyone who's ahead of the player's shoe, or the whole line if there's no shoe in it.
+pub fn those_ahead(visit: Visit, desk: Desk) -> List<Ahead> {
   (line, pace) = (visit.line(desk), visit.office.clerk(desk).pace)
-  var start = Start { earliest: visit.now, usual: visit.now, latest: visit.now }
+  var found = List<Ahead>()
   for position, place in line.places {
     :neighbor(neighbor) = place.holder else break
-    left = usual_time(neighbor.load, pace) - if position == 0 { line.spent } else { 0 }
+    spent = if position == 0 { line.spent } else { 0 }
+    time_left = usual_time(neighbor.load, pace) - spent
 
     // Someone who's still in line takes at least one more tick, even if they're overdue.
-    start.earliest += max(1, left - leeway(neighbor.load, pace))
-    start.usual += max(1, left)
-    start.latest += max(1, left + leeway(neighbor.load, pace))
+    found.push(Ahead {
+      load: load_left(neighbor.load, pace, spent),
+      shortest: max(1, time_left - leeway(neighbor.load, pace)),
+      usual: max(1, time_left),
+      longest: max(1, time_left + leeway(neighbor.load, pace)),
+    })
   }
 
-  start
+  found
+}
+
+fn turn_start(visit: Visit, desk: Desk) -> Start {
+  ahead = those_ahead(visit, desk)
+  Start {
+    earliest: visit.now + ahead.sum(one => one.shortest),
+    usual: visit.now + ahead.sum(one => one.usual),
+    latest: visit.now + ahead.sum(one => one.longest),
+  }
 }
 
 fn meeting_in_turn(visit: Visit, desk: Desk, start: Int, turn_length: Int) -> Int? {
