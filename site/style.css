@@ -13,7 +13,8 @@
   --shoe: #cf2f2a;
 }
 
-body { background: #f9edd6; color: var(--ink); }
+body, main { background: #fbf1dc; color: var(--ink); }
+h1, h2, h3 { font-family: var(--font-heading); font-weight: 700; letter-spacing: 0; }
 
 .desk-photo { --desk: #14808a; }
 .desk-tax { --desk: #bd5f00; }

@@ -19,10 +19,16 @@ fn depth(office: Office, desk: Desk) -> Int {
 fn box_center(office: Office, desk: Desk) -> Point {
   depths = Desk.all.map(other => depth(office, other))
   (column, columns) = (depths[Int(desk)], (depths.max() else 0) + 1)
-  row = depths[..Int(desk)].count(other => other == column)
-  rows = depths.count(other => other == column)
+  peers = Desk.all.filter(other => depths[Int(other)] == column)
+  row = peers.sorted_by(peer => pull(office, peer)).find(desk) else panic("it's in its own column")
   x = width * (F64(column) + 0.5) / F64(columns)
-  point(x, height / 2.0 - 7.0 + row_height * (F64(row) - F64(rows - 1) / 2.0))
+  point(x, height / 2.0 - 7.0 + row_height * (F64(row) - F64(peers.size - 1) / 2.0))
+}
+
+// The average height of the boxes that point to this one. Sorting by it keeps arrows from crossing.
+fn pull(office: Office, desk: Desk) -> F64 {
+  needs = office.clerk(desk).needs
+  needs.sum(need => box_center(office, need).y) / F64(max(1, needs.size))
 }
 
 pub view Form(visit: Visit, permit: Str) {

@@ -21,13 +21,13 @@ test "the form puts each window to the right of those that it needs, with an arr
   expect boxes(tab, "transform") == [
     "translate(85.0 26.0)",
     "translate(85.0 88.0)",
-    "translate(255.0 57.0)",
-    "translate(85.0 150.0)",
     "translate(255.0 119.0)",
+    "translate(85.0 150.0)",
+    "translate(255.0 57.0)",
   ]
   expect Desk.all.map(desk => tab.count(css(".arrow.desk-{desk.name}"))) == [1, 2, 0, 1, 0]
   expect tab.attribute(css(".arrow.desk-records"), "d")
-    == "M109 150 C170 150 170 57 230 57 m-5 -4l5 4l-5 4"
+    == "M109 150 C170 150 170 119 230 119 m-5 -4l5 4l-5 4"
 }
 
 test "the form shows where a shoe is, and then its stamp" {
