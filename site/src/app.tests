@@ -27,7 +27,7 @@ test "a tap on the courtyard leaves a shoe, which earns its stamp a lap later" {
   expect text(tab, ".news") == "Photo is calling for the red shoe!"
   expect text(tab, ".desk-photo .slate") == "You!"
   stroll_for(8)
-  tab.click("Your turn! Walk on to the mat")
+  tab.click("Your turn! Nearly there…")
   stroll_for(7)
   tab.click("Photo is done")
   expect text(tab, ".news") == "Thunk! Photo stamped your form."

@@ -1,7 +1,8 @@
 // What the page says about a visit.
 import ./rules/circuit { Desk, nearest }
 import ./rules/clock { time_of_day }
-import ./rules/forecast { Ahead, Forecast }
+import ./rules/forecast { Ahead, Forecast, forecast }
+import ./rules/line { Foot }
 import ./rules/visit { Entry, Visit }
 
 // What a press would do now, or why it would do nothing.
@@ -11,7 +12,7 @@ pub fn move_label(visit: Visit) -> Text {
     :drop(_) => "Leave a shoe at {title}"
     :reclaim(foot) if visit.spot(foot) is :in_line(_) => "Take your shoe out of line"
     :reclaim(_) => "Fetch your shoe"
-    :keep_walking => "Your turn! Walk on to the mat"
+    :keep_walking => "Your turn! Nearly there…"
     :already_stamped => "{title} is done"
     :barefoot => "No shoes left"
   }
@@ -76,4 +77,24 @@ pub fn loads_label(ahead: [Ahead]) -> Text {
   })
 
   if loads.is_empty() { "Nobody is ahead" } else { "Ahead: {loads.join(", ")}" }
+}
+
+// Where a shoe is, and what's next for it.
+pub fn shoe_status(visit: Visit, foot: Foot, has_chalk: Bool) -> (Text, Text) {
+  match visit.spot(foot) {
+    :worn => ("On your foot", "ready to leave")
+    :in_line(desk) => ("At {desk.title}", prospects(visit, desk, has_chalk))
+    :set_aside(desk) => ("By {desk.title}", "needs fetching")
+  }
+}
+
+fn prospects(visit: Visit, desk: Desk, has_chalk: Bool) -> Text {
+  if not has_chalk {
+    return if visit.line(desk).called() is none { "waiting" } else { "being called" }
+  }
+
+  outlook = forecast(visit, desk)
+  meeting = outlook.meeting
+    else return if outlook.odds == :hopeless { "will be missed" } else { "may be missed" }
+  "{if outlook.odds == :sure { "served" } else { "likely" }} at {time_of_day(meeting)}"
 }

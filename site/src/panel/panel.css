@@ -10,6 +10,7 @@
 header { display: grid; gap: 0.6rem; }
 h1 { margin: 0; font-size: 2rem; line-height: 1.1; }
 h1 span { color: var(--shoe); }
+.guidance { display: grid; gap: 0.7rem; }
 .controls { margin-top: auto; }
 
 .briefing { display: grid; gap: 0.4rem; font-size: 0.95rem; line-height: 1.35; }

@@ -5,6 +5,7 @@ import ./advice { Advice }
 import ./big_button { BigButton }
 import ./day_clock { DayClock }
 import ./form { Form }
+import ./shoes { Shoes }
 
 pub view Panel() {
   <div class="panel">
@@ -17,6 +18,7 @@ pub view Panel() {
       if play.phase == :ready {
         <Briefing number={play.day_number} day={play.day}/>
       } else if play.phase != :over {
+        <Shoes visit={play.visit} has_chalk={play.day.has_chalk}/>
         <Advice visit={play.visit} has_chalk={play.day.has_chalk}/>
       }
     </div>

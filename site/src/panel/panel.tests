@@ -44,3 +44,18 @@ test "the form shows where a shoe is, and then its stamp" {
   ]
   expect tab.count(css(".box .inked")) == 1 and tab.count(css(".box .sneaker")) == 0
 }
+
+test "each shoe's card follows it into a line, aside, and back" {
+  tab = start_game()
+  stroll_for(29)
+  tab.click("Leave a shoe at Health")
+  stroll_for(24)
+  tab.click("Leave a shoe at Notary")
+  stroll_for(90)
+  expect text(tab, ".shoes b, .shoes small")
+    == "At Health | served at 11:32 | At Notary | will be missed"
+  stroll_for(35)
+  expect text(tab, ".shoes b, .shoes small")
+    == "On your foot | ready to leave | By Notary | needs fetching"
+  expect text(tab, ".verdict") == "REFUSED | MISSED"
+}

@@ -1,6 +1,7 @@
 // The whole picture, from back to front.
 import ../rules/circuit { Desk, counter_time, nearest, stretch }
 import ../play
+import ./verdict { Verdicts }
 import ./walker { Walker }
 import ./grounds { Backdrop, Sky, Tree }
 import ./kiosk { Kiosk }
@@ -27,6 +28,7 @@ pub view Courtyard() {
     <Neighbors visit={play.visit}/>
     for desk in Desk.all { <Queue visit={play.visit} desk={desk}/> }
     <Walker visit={play.visit} ticks={F64(play.visit.now) + play.tick_share}/>
+    <Verdicts log={play.visit.log}/>
   </svg>
 }
 
