@@ -33,3 +33,8 @@ h1, h2, h3 { font-family: var(--font-heading); font-weight: 700; letter-spacing:
 @media (prefers-reduced-motion: reduce) {
   * { animation: none !important; transition: none !important; }
 }
+
+dialog { width: min(34rem, 100vw - 1.5rem); background: var(--paper); color: var(--ink); }
+dialog h2 { font-size: 1.6rem; outline: none; }
+dialog p { color: inherit; }
+dialog footer { display: flex; flex-wrap: wrap; justify-content: end; gap: 0.5rem; }

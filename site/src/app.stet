@@ -1,10 +1,23 @@
+import widgets/shortcuts
+import ./commands
+import ./dialogs/help { Help }
 import ./panel/panel { Panel }
 import ./play
 import ./scene/courtyard { Courtyard }
 import ./wording { news }
 
+var listener = shortcuts.Listener()
+
+// Space is the game's button wherever the focus is, so that it still leaves a shoe after a click on
+// Hurry. Enter works the button that has the focus.
+fn hear_key(event: KeyEvent) {
+  order = @listener.press(event, commands.all) else return
+  event.prevent_default()
+  if not event.repeat { commands.obey(order) }
+}
+
 view Page() {
-  <main class="light">
+  <main class="light" on.keydown={hear_key(event)}>
     <div class="stage" role="presentation" on.click={play.press()}>
       <Courtyard key={play.day_number}/>
       <p class="news" role="status">
@@ -16,5 +29,6 @@ view Page() {
       </p>
     </div>
     <Panel/>
+    if commands.overlay == :help { <Help/> }
   </main>
 }

@@ -13,5 +13,16 @@
   user-select: none;
 }
 
+/* A keyboard is likely wherever there's a mouse. */
+@media (hover: hover) {
+  .big:not(.idle)::after {
+    content: "Space" / "";
+    padding: 0.1rem 0.4rem;
+    border: 1px solid #fff9;
+    border-radius: 0.3rem;
+    font-size: 0.7rem;
+  }
+}
+
 .big:active { translate: 0 4px; box-shadow: 0 1px 0 #8a1a17; }
 .big.idle { background: #ecdcbd; box-shadow: 0 5px 0 #d3bd94; color: var(--faint-ink); translate: none; }

@@ -2,7 +2,7 @@
   display: flex;
   flex-direction: column;
   gap: 0.85rem;
-  padding: 1rem 1.25rem 1.4rem;
+  padding: 1rem 1.25rem 0.5rem;
   overflow-y: auto;
   border-left: 3px solid #d9b67e;
 }
@@ -11,7 +11,7 @@ header { display: grid; gap: 0.6rem; }
 h1 { margin: 0; font-size: 2rem; line-height: 1.1; }
 h1 span { color: var(--shoe); }
 .guidance { display: grid; gap: 0.7rem; }
-.controls { margin-top: auto; }
+.controls { display: grid; gap: 0.7rem; margin-top: auto; }
 
 .briefing { display: grid; gap: 0.4rem; font-size: 0.95rem; line-height: 1.35; }
 .briefing h2 { font-size: 1.25rem; }

@@ -5,6 +5,7 @@ import ./advice { Advice }
 import ./big_button { BigButton }
 import ./day_clock { DayClock }
 import ./form { Form }
+import ./toolbar { Toolbar }
 import ./shoes { Shoes }
 
 pub view Panel() {
@@ -22,7 +23,7 @@ pub view Panel() {
         <Advice visit={play.visit} has_chalk={play.day.has_chalk}/>
       }
     </div>
-    <div class="controls"><BigButton/></div>
+    <div class="controls"><BigButton/><Toolbar/></div>
   </div>
 }
 

@@ -1,0 +1,62 @@
+import test_tabs { css, wait }
+import ./playing { open_game, start_game, stroll_for, text }
+
+with test_tabs
+
+test "Space starts, and then leaves one shoe however long it's held" {
+  tab = open_game()
+  tab.focus("Start strolling")
+  tab.press("space")
+  tab.key_down("space")
+  tab.key_repeat("space")
+  tab.key_up("space")
+  expect text(tab, ".shoes b") == "At Photo | On your foot"
+}
+
+test "Space leaves a shoe, once, whichever button was clicked last" {
+  tab = start_game()
+  tab.press("space")
+  expect text(tab, ".shoes b") == "At Photo | On your foot"
+  tab.click("Hurry")
+  tab.press("space")
+  expect text(tab, ".shoes b") == "On your foot | On your foot"
+  expect tab.attribute("Hurry", "aria-pressed") == "true"
+}
+
+test "a pause stops the clock, and carrying on leaves no shoe" {
+  tab = start_game()
+  wait(2300ms)
+  tab.press("p")
+  wait(1m)
+  expect text(tab, "[role=timer]") == "9:06"
+  tab.press("space")
+  wait(1300ms)
+  expect text(tab, "[role=timer]") == "9:10" and tab.count(css(".place .sneaker")) == 0
+}
+
+test "hurrying triples the pace" {
+  tab = start_game()
+  tab.press("h")
+  wait(10300ms)
+  expect text(tab, "[role=timer]") == "10:32"
+}
+
+test "a restart brings back the morning and both shoes, and waits" {
+  tab = start_game()
+  tab.press("space")
+  tab.click("Hurry")
+  stroll_for(10)
+  tab.click("Restart")
+  wait(5s)
+  expect text(tab, "[role=timer]") == "9:00" and tab.count(css(".walker .sneaker")) == 2
+  expect tab.is_visible("Start strolling") and tab.attribute("Hurry", "aria-pressed") == "false"
+}
+
+test "the help pauses the day, and keeps its keys to itself" {
+  tab = start_game()
+  tab.click("Help")
+  tab.press("p")
+  wait(10s)
+  tab.click("Got it")
+  expect text(tab, "[role=timer]") == "9:00" and tab.is_visible("Carry on")
+}

@@ -1,0 +1,3 @@
+.legend { display: grid; grid-template-columns: repeat(3, 1fr); gap: 0.75rem; padding: 0; }
+.legend li { display: grid; align-content: start; justify-items: center; margin: 0; text-align: center; }
+.legend svg { width: 3.5rem; }

@@ -1,0 +1,40 @@
+import widgets/dialog { Dialog }
+import widgets/shortcuts
+import ../commands
+import ../rules/line { Load }
+import ../scene/props { Belongings }
+
+pub view Help() {
+  <Dialog aria-label="How to play" on.close={commands.close_overlay()}>
+    <h2 tabindex="-1" autofocus>"How to play"</h2>
+    <p>
+      "You stroll past the five windows once an hour. Press to leave a shoe at the back of the "
+      "nearest line, or to take back the one that’s there."
+    </p>
+    <p>
+      "When your shoe reaches the front, the clerk calls for a while. Cross the mat during that "
+      "turn, with the stamps that the window needs, and you get its stamp. Otherwise the place "
+      "is lost."
+    </p>
+    <ul class="legend">
+      <Sample load={:folders(3)} name="Each folder" time="about 10 min, or what’s posted"/>
+      <Sample load={:parcel} name="A parcel" time="anything from 10 to 30 min"/>
+      <Sample load={:pillow} name="A pillow" time="a nap of exactly 30 min"/>
+    </ul>
+    <p>
+      <b>"A short line isn’t always a good one."</b>
+      " You want a wait of a little under one lap, or two. And you can join a line before you have "
+      "its stamps, if your other shoe will earn them first."
+    </p>
+    <shortcuts.Sheet class="wide-only" commands={commands.all}/>
+    <footer><button class="primary" on.click={commands.close_overlay()}>"Got it"</button></footer>
+  </Dialog>
+}
+
+view Sample(load: Load, name: Str, time: Str) {
+  <li>
+    <svg viewBox="-24 -34 48 38" aria-hidden="true"><Belongings load={load}/></svg>
+    <b>{name}</b>
+    <small>{time}</small>
+  </li>
+}

@@ -1,0 +1,19 @@
+import icons { Drawing, Icon }
+import ../commands { Order }
+import ../play
+
+pub view Toolbar() {
+  <div class="toolbar">
+    <Tool order={:pause} label="Pause" icon={icons.pause} is_on={play.phase == :paused}/>
+    <Tool order={:hurry} label="Hurry" icon={icons.fast_forward} is_on={play.is_hurrying}/>
+    <Tool order={:restart} label="Restart" icon={icons.rotate_ccw}/>
+    <Tool order={:help} label="Help" icon={icons.circle_question_mark}/>
+  </div>
+}
+
+// `is_on` is none unless the tool is a switch.
+view Tool(order: Order, label: Str, icon: Drawing, is_on: Bool? = none) {
+  <button class="ghost" aria-pressed={is_on} on.click={commands.obey(order)}>
+    <Icon name={icon}/>{label}
+  </button>
+}
