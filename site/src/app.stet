@@ -1,6 +1,7 @@
 import widgets/shortcuts
 import ./commands
 import ./dialogs/help { Help }
+import ./dialogs/report { Report }
 import ./panel/panel { Panel }
 import ./play
 import ./scene/courtyard { Courtyard }
@@ -18,7 +19,7 @@ fn hear_key(event: KeyEvent) {
 
 view Page() {
   <main class="light" on.keydown={hear_key(event)}>
-    <div class="stage" role="presentation" on.click={play.press()}>
+    <div class="stage" role="presentation" on.click={commands.obey(:press)}>
       <Courtyard key={play.day_number}/>
       <p class="news" role="status">
         if play.phase == :paused {
@@ -29,6 +30,11 @@ view Page() {
       </p>
     </div>
     <Panel/>
-    if commands.overlay == :help { <Help/> }
+    if commands.overlay is some(overlay) {
+      match overlay {
+        :help => <Help/>
+        :report => <Report visit={play.visit}/>
+      }
+    }
   </main>
 }

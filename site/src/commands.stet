@@ -3,7 +3,7 @@ import widgets/shortcuts { Command }
 import ./play
 
 pub type Order = press | pause | hurry | restart | help
-pub type Overlay = help
+pub type Overlay = help | report
 
 pub var overlay: Overlay? = none
 
@@ -17,7 +17,7 @@ pub const all: List<Command<Order>> = [
 
 pub fn obey(order: Order) {
   match order {
-    :press => play.press()
+    :press => if play.phase == :over { open(:report) } else { play.press() }
     :pause => play.toggle_pause()
     :hurry => play.toggle_hurry()
     :restart => play.restart()
@@ -31,3 +31,16 @@ fn open(chosen: Overlay) {
 }
 
 pub fn close_overlay() { @overlay = none }
+
+pub fn go_to_day(number: Int) {
+  close_overlay()
+  play.open_day(number)
+}
+
+// The wait lets the last stamp land, or the shutters fall, before the report covers them.
+task show_report {
+  run while play.phase == :over
+
+  await sleep(1200ms)
+  if @overlay is none { open(:report) }
+}

@@ -1,5 +1,6 @@
 // The visit that's on the screen, and the loop that moves it on.
 import ./rules/calendar { days }
+import ./rules/planner { quickest }
 import ./rules/visit { Visit }
 
 // A lap takes 20 seconds.
@@ -20,6 +21,9 @@ pub var is_hurrying = false
 pub var tick_share = 0.0
 
 pub live day = days[@day_number]
+
+live plan = quickest(@day.office()) else panic("calendar.tests checks that each day has a plan")
+pub live par = @plan.ends_at()
 
 pub fn open_day(number: Int) {
   @day_number = number

@@ -2,7 +2,7 @@
 //
 // There, clerks wait for 45 minutes, and the office closes at 4:00. Health needs Tax and Records,
 // and Notary needs Photo and Tax. The player reaches the five mats at :08, :20, :32, :44 and :56.
-import test_tabs { BrowserTab, css, open_tab, wait }
+import test_tabs { BrowserTab, becomes_true, css, open_tab, wait }
 
 pub fn open_game() -> BrowserTab {
   tab = open_tab("/")
@@ -20,3 +20,19 @@ pub fn text(tab: BrowserTab, selector: Str) -> Text { tab.texts(css(selector)).j
 
 // Three of the office's minutes pass in each second.
 pub fn stroll_for(minutes: Int) { wait(1s * minutes / 3) }
+
+// Presses at each of these minutes after opening, and waits for the report.
+pub fn play_day(tab: BrowserTab, presses: [Int]) {
+  var now = 0
+  for minutes in presses {
+    stroll_for(minutes - now)
+    tab.press("space")
+    now = minutes
+  }
+
+  expect becomes_true(3m, () => tab.count(css(".certificate")) == 1)
+}
+
+// Photo, Records, Tax, Notary and Health, which are stamped at 10:08, 10:44, 11:20, 11:56 and
+// 12:32.
+pub const perfect_monday = [5, 41, 77, 113, 149]

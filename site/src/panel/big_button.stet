@@ -1,24 +1,24 @@
+import ../commands
 import ../play
 import ../wording { move_label }
 
 // The label always says what a press will do. The button is never really disabled, since it would
 // lose the focus.
 pub view BigButton() {
-  live is_idle = play.phase == :over
-    or (play.phase == :strolling and play.visit.move() is not :drop(_) | :reclaim(_))
+  live is_idle = play.phase == :strolling and play.visit.move() is not :drop(_) | :reclaim(_)
 
   <button
     id="press"
     class="big"
     class.idle={@is_idle}
     aria-keyshortcuts="Space"
-    on.click={play.press()}
+    on.click={commands.obey(:press)}
   >
     match play.phase {
       :ready => "Start strolling"
       :strolling => "{move_label(play.visit)}"
       :paused => "Carry on"
-      :over => if play.visit.is_won() { "Permit granted!" } else { "The office is closed" }
+      :over => "See how it went"
     }
   </button>
 }

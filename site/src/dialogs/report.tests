@@ -1,0 +1,43 @@
+import test_tabs { BrowserTab, css, wait }
+import ../playing { perfect_monday, play_day, start_game, text }
+
+with test_tabs
+
+// On a seven-hour day, a minute is one unit wide, and the chart starts at 40.
+fn bar(tab: BrowserTab, selector: Str) -> List<Text> {
+  ["x", "width"].filter_map(name => tab.attribute(css("{selector} rect"), name))
+}
+
+test "a perfect day earns the permit and three stars, and leads to the next" {
+  set_time_limit(180s)
+  tab = start_game()
+  play_day(tab, perfect_monday)
+  tab.press("space")
+  expect text(tab, ".certificate p") == "As of 12:32, the bearer may keep a goat."
+  expect tab.count(css(".merits .earned")) == 3 and tab.has_text(css(".merits"), "regular’s 12:32")
+  expect text(tab, ".foot-left .stint") == "Photo | Tax | Health"
+  expect text(tab, ".foot-right .stint") == "Records | Notary"
+  expect tab.count(css(".wasted")) == 0
+
+  tab.click("Next day")
+  expect text(tab, ".briefing h2") == "Tuesday, week 1"
+  expect text(tab, ".form h2") == "Application to paint a door blue"
+}
+
+test "closing ends the day, and the report shows the wasted wait" {
+  set_time_limit(180s)
+  tab = start_game()
+  wait(100ms)
+  play_day(tab, [6, 54])
+  expect text(tab, ".certificate p")
+    == "The shutters came down at 4:00, with 1 of 5 stamps on your form."
+  expect tab.count(css(".merits .earned")) == 0 and not tab.is_visible("Next day")
+  expect bar(tab, ".foot-left .desk-photo:not(.wasted)") == ["46", "62"]
+  expect bar(tab, ".foot-right .desk-notary.wasted") == ["94", "121"]
+
+  tab.press("escape")
+  expect tab.count(css(".shutter.shut")) == 5
+  tab.click("See how it went")
+  tab.click("Try again")
+  expect text(tab, "[role=timer]") == "9:00" and tab.count(css(".box .inked")) == 0
+}
