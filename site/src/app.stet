@@ -1,5 +1,6 @@
 import widgets/shortcuts
 import ./commands
+import ./dialogs/day_picker { DayPicker }
 import ./dialogs/help { Help }
 import ./dialogs/report { Report }
 import ./panel/panel { Panel }
@@ -32,6 +33,7 @@ view Page() {
     <Panel/>
     if commands.overlay is some(overlay) {
       match overlay {
+        :days => <DayPicker/>
         :help => <Help/>
         :report => <Report visit={play.visit}/>
       }

@@ -2,8 +2,8 @@
 import widgets/shortcuts { Command }
 import ./play
 
-pub type Order = press | pause | hurry | restart | help
-pub type Overlay = help | report
+pub type Order = press | pause | hurry | restart | days | help
+pub type Overlay = days | help | report
 
 pub var overlay: Overlay? = none
 
@@ -12,6 +12,7 @@ pub const all: List<Command<Order>> = [
   Command { id: Order.pause, label: "Pause to plan", keys: "p" },
   Command { id: Order.hurry, label: "Hurry the day along", keys: "h" },
   Command { id: Order.restart, label: "Start the day over", keys: "r" },
+  Command { id: Order.days, label: "Choose a day", keys: "d" },
   Command { id: Order.help, label: "How to play", keys: "?" },
 ]
 
@@ -21,6 +22,7 @@ pub fn obey(order: Order) {
     :pause => play.toggle_pause()
     :hurry => play.toggle_hurry()
     :restart => play.restart()
+    :days => open(:days)
     :help => open(:help)
   }
 }

@@ -1,6 +1,9 @@
 // The visit that's on the screen, and the loop that moves it on.
 import ./rules/calendar { days }
 import ./rules/planner { quickest }
+import ./progress
+import ./rules/record { Best }
+import ./rules/score { stars }
 import ./rules/visit { Visit }
 
 // A lap takes 20 seconds.
@@ -12,8 +15,8 @@ const longest_frame_ms = 250.0
 
 pub type Phase = ready | strolling | paused | over
 
-pub var day_number = 0
-pub var visit = Visit(days[0].office())
+pub var day_number = progress.current.next_day(days.size)
+pub var visit = Visit(days[@day_number].office())
 pub var phase = Phase.ready
 pub var is_hurrying = false
 
@@ -62,6 +65,10 @@ task stroll {
     frame = await Window.next_frame()
     advance(min(frame - last_frame, longest_frame_ms) / 1000.0)
     last_frame = frame
+  }
+
+  if @visit.is_won() {
+    progress.save_win(@day_number, Best { stars: stars(@visit, @par), finished_at: @visit.now })
   }
 
   @phase = :over

@@ -7,6 +7,7 @@ pub view Toolbar() {
     <Tool order={:pause} label="Pause" icon={icons.pause} is_on={play.phase == :paused}/>
     <Tool order={:hurry} label="Hurry" icon={icons.fast_forward} is_on={play.is_hurrying}/>
     <Tool order={:restart} label="Restart" icon={icons.rotate_ccw}/>
+    <Tool order={:days} label="Days" icon={icons.calendar_days}/>
     <Tool order={:help} label="Help" icon={icons.circle_question_mark}/>
   </div>
 }

@@ -1,0 +1,46 @@
+import test_tabs { css }
+import ../playing { open_game, play_day, start_game, text }
+
+with test_tabs
+
+test "a slow win is saved with two stars, and the page reopens on the next day" {
+  set_time_limit(180s)
+  tab = start_game()
+
+  // Records isn't stamped until 12:44, which puts Health a lap behind the planner.
+  play_day(tab, [5, 17, 101, 113, 209])
+  expect text(tab, ".certificate p") == "As of 1:32, the bearer may keep a goat."
+  tab.reload()
+  expect text(tab, ".briefing h2") == "Tuesday, week 1"
+  tab.click("Days")
+  expect text(tab, ".tally") == "You have 1 of 15 permits, and 2 of 45 stars."
+  expect tab.count(css(".day-0 .earned")) == 2 and tab.count(css(".day .earned")) == 2
+  expect text(tab, ".day-0 .result small") == "1:32"
+}
+
+test "any day can be chosen, and one without chalk gives no estimates" {
+  tab = start_game()
+  tab.press("space")
+  tab.press("d")
+  tab.click("Friday, week 1: whistle after dusk, 0 stars")
+  expect tab.count(css(".walker .sneaker")) == 2
+  tab.click("Start strolling")
+  tab.click("Leave a shoe at Photo")
+  expect text(tab, ".slate") == "? | ? | ? | ? | ?" and tab.count(css(".timeline")) == 0
+  expect text(tab, ".shoes small") == "waiting | ready to leave"
+  expect 0 < tab.count(css(".close-up .folder")) == tab.count(css(".queue.desk-photo .folder"))
+}
+
+test "a drowsy clerk's pace is posted" {
+  tab = open_game()
+  tab.click("Days")
+  tab.click(css(".day-2"))
+  expect text(tab, ".pace") == "15 min a folder"
+}
+
+test "a damaged record starts the player on the first day" {
+  tab = open_game()
+  tab.store(:local, "record", "goat")
+  tab.reload()
+  expect text(tab, ".form h2") == "Application to keep a goat"
+}

@@ -1,0 +1,9 @@
+// The record that's kept in the browser.
+import storage
+import ./rules/record { Best, Record }
+
+live saved = storage.slot("record", Record {})
+
+pub live current = @saved.value
+
+pub fn save_win(day: Int, win: Best) { @saved.change(it => it.add_win(day, win)) }

@@ -1,0 +1,52 @@
+// The player's best result on each day that they've won.
+import json { Json }
+
+// The most stars and the earliest finish, which may be from different tries.
+pub data Best { stars: Int, finished_at: Int }
+pub Best is Json
+
+pub data Record { bests: Map<Int, Best> = Map() }
+pub Record is Json
+
+pub fn Record.add_win(edit self, day: Int, win: Best) {
+  claim @bests.get(day) is some(best) and is_as_good(best, win)
+
+  // Playing again never costs a star or a time.
+  claim every number, earlier in old @bests {
+    @bests.get(number) is some(best) and is_as_good(best, earlier)
+  }
+
+  known = @bests.get(day) else win
+  @bests[day] = Best {
+    stars: max(known.stars, win.stars),
+    finished_at: min(known.finished_at, win.finished_at),
+  }
+}
+
+spec fn is_as_good(one: Best, other: Best) -> Bool {
+  one.stars >= other.stars and one.finished_at <= other.finished_at
+}
+
+// The first day that hasn't been won, or the last day if they all have.
+pub fn Record.next_day(self, day_count: Int) -> Int {
+  for day in 0..day_count {
+    if not @bests.has(day) { return day }
+  }
+
+  day_count - 1
+}
+
+test "the next day is the first gap in the record" {
+  var record = Record {}
+  for day in [0, 2] { record.add_win(day, Best { stars: 1, finished_at: 900 }) }
+  expect record.next_day(3) == 1
+  record.add_win(1, Best { stars: 1, finished_at: 900 })
+  expect record.next_day(3) == 2
+}
+
+test "the best stars and the best time are kept separately" {
+  var record = Record {}
+  record.add_win(4, Best { stars: 2, finished_at: 900 })
+  record.add_win(4, Best { stars: 1, finished_at: 800 })
+  expect record.bests.get(4) == Best { stars: 2, finished_at: 800 }
+}
