@@ -7,6 +7,8 @@ pub type Overlay = days | help | report
 
 pub var overlay: Overlay? = none
 
+live has_report = play.phase == :over and not play.is_watching
+
 pub const all: List<Command<Order>> = [
   Command { id: Order.press, label: "Leave or reclaim a shoe", keys: "space" },
   Command { id: Order.pause, label: "Pause to plan", keys: "p" },
@@ -18,7 +20,7 @@ pub const all: List<Command<Order>> = [
 
 pub fn obey(order: Order) {
   match order {
-    :press => if play.phase == :over { open(:report) } else { play.press() }
+    :press => if @has_report { open(:report) } else { play.press() }
     :pause => play.toggle_pause()
     :hurry => play.toggle_hurry()
     :restart => play.restart()
@@ -39,9 +41,14 @@ pub fn go_to_day(number: Int) {
   play.open_day(number)
 }
 
+pub fn watch_a_regular() {
+  close_overlay()
+  play.watch_a_regular()
+}
+
 // The wait lets the last stamp land, or the shutters fall, before the report covers them.
 task show_report {
-  run while play.phase == :over
+  run while @has_report
 
   await sleep(1200ms)
   if @overlay is none { open(:report) }

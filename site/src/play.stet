@@ -20,6 +20,9 @@ pub var visit = Visit(days[@day_number].office())
 pub var phase = Phase.ready
 pub var is_hurrying = false
 
+// While the player watches, the planner does the pressing, and nothing is saved.
+pub var is_watching = false
+
 // The part of the next tick that has gone by, which keeps the walk smooth.
 pub var tick_share = 0.0
 
@@ -33,13 +36,25 @@ pub fn open_day(number: Int) {
   @visit = Visit(days[number].office())
   @phase = :ready
   @is_hurrying = false
+  @is_watching = false
   @tick_share = 0.0
 }
 
 pub fn restart() { open_day(@day_number) }
 
+pub fn watch_a_regular() {
+  restart()
+  @is_watching = true
+  @phase = :strolling
+}
+
 // The game's one button.
 pub fn press() {
+  if @is_watching and @phase != :paused {
+    restart()
+    return
+  }
+
   match @phase {
     :ready | :paused => @phase = :strolling
     :strolling => @visit.press()
@@ -67,7 +82,7 @@ task stroll {
     last_frame = frame
   }
 
-  if @visit.is_won() {
+  if @visit.is_won() and not @is_watching {
     progress.save_win(@day_number, Best { stars: stars(@visit, @par), finished_at: @visit.now })
   }
 
@@ -78,6 +93,7 @@ fn advance(seconds: F64) {
   @tick_share += seconds * ticks_a_second * if @is_hurrying { hurry_factor } else { 1.0 }
   while @tick_share >= 1.0 {
     @tick_share -= 1.0
+    if @is_watching and @plan.presses_at(@visit.now) { @visit.press() }
     @visit.tick()
   }
 }

@@ -24,6 +24,7 @@ pub view Report(visit: Visit) {
     </ul>
     <ShoeChart visit={visit}/>
     <footer>
+      <button class="ghost" on.click={commands.watch_a_regular()}>"Watch a regular"</button>
       <button class.primary={not @has_next} on.click={commands.go_to_day(play.day_number)}>
         "Try again"
       </button>

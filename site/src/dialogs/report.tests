@@ -41,3 +41,20 @@ test "closing ends the day, and the report shows the wasted wait" {
   tab.click("Try again")
   expect text(tab, "[role=timer]") == "9:00" and tab.count(css(".box .inked")) == 0
 }
+
+test "a regular shows how it's done, and the player gets no credit" {
+  set_time_limit(180s)
+  tab = start_game()
+  tab.click("Hurry")
+  play_day(tab, [])
+  tab.click("Watch a regular")
+  tab.click("Hurry")
+  wait(30s)
+  expect text(tab, "[role=timer]") == "12:32" and tab.count(css(".box .inked")) == 5
+  expect tab.count(css("dialog")) == 0 and tab.stored(:local, "record") is none
+
+  tab.click("Stop watching, and try it")
+  tab.click("Start strolling")
+  wait(3s)
+  expect tab.count(css(".walker .sneaker")) == 2
+}
