@@ -1,8 +1,9 @@
 // What the keys and the small buttons do, and which dialog is open.
 import widgets/shortcuts { Command }
 import ./play
+import ./sound
 
-pub type Order = press | pause | hurry | restart | days | help
+pub type Order = press | pause | hurry | restart | sound | days | help
 pub type Overlay = days | help | report
 
 pub var overlay: Overlay? = none
@@ -14,6 +15,7 @@ pub const all: List<Command<Order>> = [
   Command { id: Order.pause, label: "Pause to plan", keys: "p" },
   Command { id: Order.hurry, label: "Hurry the day along", keys: "h" },
   Command { id: Order.restart, label: "Start the day over", keys: "r" },
+  Command { id: Order.sound, label: "Mute or unmute", keys: "m" },
   Command { id: Order.days, label: "Choose a day", keys: "d" },
   Command { id: Order.help, label: "How to play", keys: "?" },
 ]
@@ -24,6 +26,7 @@ pub fn obey(order: Order) {
     :pause => play.toggle_pause()
     :hurry => play.toggle_hurry()
     :restart => play.restart()
+    :sound => sound.toggle()
     :days => open(:days)
     :help => open(:help)
   }

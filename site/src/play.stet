@@ -2,6 +2,7 @@
 import ./rules/calendar { days }
 import ./rules/planner { quickest }
 import ./progress
+import ./sound
 import ./rules/record { Best }
 import ./rules/score { stars }
 import ./rules/visit { Visit }
@@ -26,6 +27,9 @@ pub var is_watching = false
 // The part of the next tick that has gone by, which keeps the walk smooth.
 pub var tick_share = 0.0
 
+// How many entries of the visit's log have had their sound.
+var announced = 0
+
 pub live day = days[@day_number]
 
 live plan = quickest(@day.office()) else panic("calendar.tests checks that each day has a plan")
@@ -37,6 +41,7 @@ pub fn open_day(number: Int) {
   @phase = :ready
   @is_hurrying = false
   @is_watching = false
+  @announced = 0
   @tick_share = 0.0
 }
 
@@ -79,6 +84,7 @@ task stroll {
   while not @visit.is_over() {
     frame = await Window.next_frame()
     advance(min(frame - last_frame, longest_frame_ms) / 1000.0)
+    announce_news()
     last_frame = frame
   }
 
@@ -86,6 +92,7 @@ task stroll {
     progress.save_win(@day_number, Best { stars: stars(@visit, @par), finished_at: @visit.now })
   }
 
+  sound.end_day(@visit.is_won())
   @phase = :over
 }
 
@@ -96,6 +103,11 @@ fn advance(seconds: F64) {
     if @is_watching and @plan.presses_at(@visit.now) { @visit.press() }
     @visit.tick()
   }
+}
+
+fn announce_news() {
+  for entry in @visit.log[@announced..] { sound.announce(entry.what) }
+  @announced = @visit.log.size
 }
 
 task pause_when_away {

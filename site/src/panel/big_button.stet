@@ -5,7 +5,9 @@ import ../wording { move_label }
 // The label always says what a press will do. The button is never really disabled, since it would
 // lose the focus.
 pub view BigButton() {
-  live is_idle = play.phase == :strolling and not play.is_watching and play.visit.move() is not :drop(_) | :reclaim(_)
+  live is_idle = play.phase == :strolling
+    and not play.is_watching
+    and play.visit.move() is not :drop(_) | :reclaim(_)
 
   <button
     id="press"

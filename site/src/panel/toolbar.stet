@@ -1,12 +1,19 @@
 import icons { Drawing, Icon }
 import ../commands { Order }
 import ../play
+import ../sound
 
 pub view Toolbar() {
   <div class="toolbar">
     <Tool order={:pause} label="Pause" icon={icons.pause} is_on={play.phase == :paused}/>
     <Tool order={:hurry} label="Hurry" icon={icons.fast_forward} is_on={play.is_hurrying}/>
     <Tool order={:restart} label="Restart" icon={icons.rotate_ccw}/>
+    <Tool
+      order={:sound}
+      label="Sound"
+      icon={if sound.is_on { icons.volume_2 } else { icons.volume_x }}
+      is_on={sound.is_on}
+    />
     <Tool order={:days} label="Days" icon={icons.calendar_days}/>
     <Tool order={:help} label="Help" icon={icons.circle_question_mark}/>
   </div>
