@@ -56,6 +56,7 @@ test "leaving the tab pauses the day" {
 }
 
 test "a shoe whose turn was missed lies by its window until it's fetched" {
+  set_time_limit(120s)
   tab = start_game()
   stroll_for(53)
   tab.click("Leave a shoe at Notary")

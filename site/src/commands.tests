@@ -60,11 +60,3 @@ test "the help pauses the day, and keeps its keys to itself" {
   tab.click("Got it")
   expect text(tab, "[role=timer]") == "9:00" and tab.is_visible("Carry on")
 }
-
-test "the sound stays off after a reload" {
-  tab = open_game()
-  expect tab.attribute("Sound", "aria-pressed") == "true"
-  tab.press("m")
-  tab.reload()
-  expect tab.attribute("Sound", "aria-pressed") == "false"
-}

@@ -4,9 +4,11 @@
 // and Notary needs Photo and Tax. The player reaches the five mats at :08, :20, :32, :44 and :56.
 import test_tabs { BrowserTab, becomes_true, css, open_tab, wait }
 
+// A test that makes a sound has to move to Chromium, which is slower, so this mutes the page.
 pub fn open_game() -> BrowserTab {
   tab = open_tab("/")
   tab.set_frame_rate(5)
+  tab.press("m")
   tab
 }
 

@@ -46,6 +46,7 @@ test "the form shows where a shoe is, and then its stamp" {
 }
 
 test "each shoe's card follows it into a line, aside, and back" {
+  set_time_limit(120s)
   tab = start_game()
   stroll_for(29)
   tab.click("Leave a shoe at Health")

@@ -10,9 +10,9 @@ pub view Toolbar() {
     <Tool order={:restart} label="Restart" icon={icons.rotate_ccw}/>
     <Tool
       order={:sound}
-      label="Sound"
+      label="Mute"
       icon={if sound.is_on { icons.volume_2 } else { icons.volume_x }}
-      is_on={sound.is_on}
+      is_on={not sound.is_on}
     />
     <Tool order={:days} label="Days" icon={icons.calendar_days}/>
     <Tool order={:help} label="Help" icon={icons.circle_question_mark}/>
