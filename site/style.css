@@ -6,6 +6,7 @@
 :root {
   color-scheme: light;
   --font-heading: "Iowan Old Style", "Palatino Linotype", Georgia, "Liberation Serif", serif;
+  --cream: #fbf1dc;
   --paper: #fffaf0;
   --ink: #3a2a22;
   --faint-ink: #715c4c;
@@ -13,7 +14,9 @@
   --shoe: #cf2f2a;
 }
 
-body, main { background: #fbf1dc; color: var(--ink); }
+/* The courtyard grows with the window's height, and so does everything beside it. */
+html { font-size: clamp(87.5%, 2.2vh, 140%); }
+body, main { background: var(--cream); color: var(--ink); }
 h1, h2, h3 { font-family: var(--font-heading); font-weight: 700; letter-spacing: 0; }
 
 .desk-photo { --desk: #14808a; }

@@ -66,3 +66,16 @@ test "a shoe whose turn was missed lies by its window until it's fetched" {
   tab.click("Fetch your shoe")
   expect tab.count(css(".set-aside")) == 0 and tab.count(css(".walker .sneaker")) == 2
 }
+
+test "the courtyard and the big button fit on the screen together" {
+  set_time_limit(120s)
+  (width, height) = each((360, 640), (820, 1180), (844, 390), (1280, 640))
+  tab = open_game()
+  tab.resize(width, height)
+  tab.click("Start strolling")
+  expect not tab.overflows_horizontally(css("html"))
+  for selector in [".stage", ".big"] {
+    box = tab.bounding_box(css(selector))
+    expect box.y >= 0.0 and box.y + box.height <= F64(height)
+  }
+}

@@ -1,4 +1,4 @@
-.advice { display: grid; gap: 0.2rem; }
+.advice { display: grid; align-content: start; gap: 0.2rem; min-height: 10rem; }
 h2 { margin: 0; font-size: 1.15rem; font-weight: 400; }
 h2 b { color: var(--desk); }
 

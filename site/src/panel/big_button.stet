@@ -10,7 +10,7 @@ pub view BigButton() {
     and play.visit.move() is not :drop(_) | :reclaim(_)
 
   <button
-    id="press"
+   
     class="big"
     class.idle={@is_idle}
     aria-keyshortcuts="Space"

@@ -16,7 +16,7 @@ h2 {
 
 h2 small { color: var(--faint-ink); font-size: 0.95rem; font-style: normal; font-weight: 400; }
 
-svg { display: block; width: 100%; max-height: 23dvh; margin-top: 0.2rem; }
+svg { display: block; width: 100%; max-height: max(23dvh, 9rem); margin-top: 0.2rem; }
 text { fill: var(--desk); font-size: 14px; font-weight: 700; text-anchor: middle; }
 .arrow { fill: none; stroke: #bfa882; stroke-width: 2; stroke-linecap: round; }
 .arrow.met { stroke: var(--desk); }
