@@ -8,24 +8,35 @@ main { display: grid; grid-template-columns: minmax(0, 1fr) 24rem; height: 100dv
   -webkit-tap-highlight-color: transparent;
 }
 
-.news {
-  position: absolute;
-  inset: auto 0 0.4rem;
+/* The news hangs in the tree, where it covers nothing that matters. */
+.news { position: absolute; top: 46%; left: 50%; width: min(16rem, 42%); margin: 0; translate: -50% -50%; }
+
+.news span {
+  display: block;
   width: fit-content;
-  margin: 0 auto;
-  padding: 0.25rem 1rem;
-  border-radius: 1rem;
-  background: var(--ink);
-  color: var(--paper);
-  font-size: min(0.9rem, 2.6vh);
-  font-weight: 600;
+  margin: auto;
+  padding: 0.35em 0.8em;
+  border-radius: 0.8em;
+  background: var(--paper);
+  box-shadow: 0 3px 0 #2c523466;
+  font-size: min(1rem, 3vmin);
+  font-weight: 700;
+  line-height: 1.25;
+  text-align: center;
+  text-wrap: balance;
+  user-select: none;
 }
 
-.news:empty { opacity: 0; }
+.news .passing { animation: pass 3.5s forwards; }
+
+@keyframes pass {
+  0% { opacity: 0; scale: 0.8; }
+  5%, 85% { opacity: 1; scale: 1; }
+  100% { opacity: 0; }
+}
 
 /* On an upright screen, the courtyard goes between the parts of the panel. */
 @media (orientation: portrait) {
   main { display: flex; flex-direction: column; height: auto; min-height: 100dvh; }
   .stage { order: 1; height: min(85vw, 56dvh); }
-  .news { bottom: -0.7rem; padding: 0.1rem 0.7rem; font-size: 0.8rem; }
 }

@@ -22,13 +22,7 @@ view Page() {
   <main class="light" on.keydown={hear_key(event)}>
     <div class="stage" role="presentation" on.click={commands.obey(:press)}>
       <Courtyard key={play.day_number}/>
-      <p class="news" role="status">
-        if play.phase == :paused {
-          "Paused. Take your time to plan."
-        } else if play.visit.log.last() is some(entry) {
-          {news(entry)}
-        }
-      </p>
+      <News/>
     </div>
     <Panel/>
     if commands.overlay is some(overlay) {
@@ -39,4 +33,14 @@ view Page() {
       }
     }
   </main>
+}
+
+view News() {
+  <p class="news" role="status">
+    if play.phase == :paused {
+      <span>"Paused. Take your time."</span>
+    } else if play.visit.log.last() is some(entry) {
+      <span class="passing" key={play.visit.log.size}>{news(entry)}</span>
+    }
+  </p>
 }

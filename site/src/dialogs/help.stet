@@ -26,7 +26,7 @@ pub view Help() {
       " You want a wait of a little under one lap, or two. And you can join a line before you have "
       "its stamps, if your other shoe will earn them first."
     </p>
-    <shortcuts.Sheet class="wide-only" commands={commands.all}/>
+    <shortcuts.Sheet class="keys" commands={commands.all}/>
     <footer><button class="primary" on.click={commands.close_overlay()}>"Got it"</button></footer>
   </Dialog>
 }

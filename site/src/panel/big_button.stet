@@ -10,7 +10,6 @@ pub view BigButton() {
     and play.visit.move() is not :drop(_) | :reclaim(_)
 
   <button
-   
     class="big"
     class.idle={@is_idle}
     aria-keyshortcuts="Space"

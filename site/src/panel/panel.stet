@@ -1,6 +1,7 @@
 // Everything that's beside the courtyard, or round it on a phone.
 import ../play
 import ../rules/calendar { Day, day_name }
+import ../rules/clock { time_of_day }
 import ./advice { Advice }
 import ./big_button { BigButton }
 import ./day_clock { DayClock }
@@ -46,6 +47,8 @@ view Briefing(number: Int, day: Day) {
       <h2>{day_name(number)}</h2>
       <p>{day.note}</p>
     }
-    <p class="patience">"Today, a turn lasts {day.patience_minutes} minutes."</p>
+    <p class="patience">
+      "Today, a turn lasts {day.patience_minutes} minutes, and a regular would be done by {time_of_day(play.par)}."
+    </p>
   </section>
 }

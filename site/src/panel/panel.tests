@@ -60,3 +60,8 @@ test "each shoe's card follows it into a line, aside, and back" {
     == "On your foot | ready to leave | By Notary | needs fetching"
   expect text(tab, ".verdict") == "REFUSED | MISSED"
 }
+
+test "the briefing gives the length of a turn, and the time to beat" {
+  expect text(open_game(), ".briefing .patience")
+    == "Today, a turn lasts 45 minutes, and a regular would be done by 12:32."
+}

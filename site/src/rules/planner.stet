@@ -30,7 +30,7 @@ fn workable_waits(office: Office) -> List<Wait> {
 
   var idle = Visit(lenient), waits = List<Wait>()
   while not idle.is_over() {
-    if idle.now % stretch == drop_offset and try_drop(idle) is some(wait) { waits.push(wait) }
+    if idle.now % stretch == drop_offset and try_drop(copy idle) is some(wait) { waits.push(wait) }
     idle.tick()
   }
 

@@ -2,7 +2,7 @@
 import ../rules/circuit { Desk, counter_time, nearest, stretch }
 import ../play
 import ./verdict { Verdicts }
-import ./walker { Walker }
+import ./walker { Introduction, Walker }
 import ./grounds { Backdrop, Sky, Tree }
 import ./kiosk { Kiosk }
 import ./neighbors { Neighbors }
@@ -28,6 +28,7 @@ pub view Courtyard() {
     <Neighbors visit={play.visit}/>
     for desk in Desk.all { <Queue visit={play.visit} desk={desk}/> }
     <Walker visit={play.visit} ticks={F64(play.visit.now) + play.tick_share}/>
+    if play.phase == :ready { <Introduction/> }
     <Verdicts log={play.visit.log}/>
   </svg>
 }

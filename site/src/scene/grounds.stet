@@ -22,7 +22,7 @@ pub view Backdrop() {
   <rect x="-2000" y="164" width="5040" height="2000" fill="#efd3a0"/>
   <rect x="-2000" y="164" width="5040" height="2000" fill="url(#grit)"/>
   <rect class="shadow" x="-2000" y="164" width="5040" height="10"/>
-  for x in [-200, -80, 40, 280, 760, 1000, 1120, 1240] { <Planter x={x}/> }
+  for x in [-320, -80, 280, 760, 1120, 1360] { <Planter x={x}/> }
   <polyline class="curb" points={path_between(0, lap)}/>
 }
 

@@ -58,3 +58,14 @@ view Form(visit: Visit) {
     }
   </g>
 }
+
+// Before the start, this points out the player and the way that they'll go.
+pub view Introduction() {
+  <g class="introduction" transform={on_path(0.0).translation()}>
+    <path class="heading" d="M-44 13q-40 9 -84 9m12 -10l-12 10l12 10"/>
+    <g class="tag">
+      <path d="M0 -88l-9 -10h-13a15 15 0 0 1 0 -32h44a15 15 0 0 1 0 32h-13z"/>
+      <text y="-107">"You"</text>
+    </g>
+  </g>
+}
