@@ -51,8 +51,8 @@ pub fn box_label(visit: Visit, desk: Desk) -> Text {
 
 pub fn timing_advice(outlook: Forecast) -> Text {
   if outlook.meeting is some(at) {
-    opinion = if outlook.odds == :sure { "Good timing" } else { "Likely, but tight" }
-    return "{opinion}: you’re served at {time_of_day(at)}."
+    if outlook.odds == :sure { return "Good timing: you’ll make it at {time_of_day(at)}." }
+    return "It’s tight, but you should make it at {time_of_day(at)}."
   }
 
   if outlook.odds == :doubtful {
@@ -96,5 +96,6 @@ fn prospects(visit: Visit, desk: Desk, has_chalk: Bool) -> Text {
   outlook = forecast(visit, desk)
   meeting = outlook.meeting
     else return if outlook.odds == :hopeless { "will be missed" } else { "may be missed" }
+  if not visit.has_papers_for(desk) { return "{time_of_day(meeting)}, lacks stamps" }
   "{if outlook.odds == :sure { "served" } else { "likely" }} at {time_of_day(meeting)}"
 }

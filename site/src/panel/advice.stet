@@ -7,7 +7,7 @@ import ../rules/visit { Visit }
 import ../scene/props { Belongings, Sneaker }
 import ../wording { stamp_advice, timing_advice }
 
-type Tone = good | wary | bad
+type Tone = good | wary | bad | plain
 
 table tone_of(odds: Odds) -> Tone {
   :sure                  => :good
@@ -41,7 +41,7 @@ pub view Advice(visit: Visit, has_chalk: Bool) {
       <CloseUp ahead={those_ahead(visit, @desk)}/>
       per_folder = length(visit.office.clerk(@desk).pace.per_folder)
       <Remark
-        tone={:wary}
+        tone={:plain}
         words="It’s {per_folder} a folder, and {length(visit.office.patience)} a turn."
       />
     }
@@ -58,6 +58,7 @@ view Remark(tone: Tone, words: Str) {
       :good => <Icon name={icons.circle_check}/>
       :wary => <Icon name={icons.triangle_alert}/>
       :bad => <Icon name={icons.circle_x}/>
+      :plain => <Icon name={icons.hourglass}/>
     }
     {words}
   </p>

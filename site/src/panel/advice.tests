@@ -7,7 +7,7 @@ test "five folders put the turn across the next pass" {
   tab = start_game()
   expect text(tab, ".advice h2") == "If you join the line at Photo"
   expect text(tab, ".remark")
-    == "Good timing: you’re served at 10:08. | This window needs no other stamps."
+    == "Good timing: you’ll make it at 10:08. | This window needs no other stamps."
   expect text(tab, ".pass") == "here at 9:08 | here at 10:08 | here at 11:08"
   expect tab.count(css(".timeline .folder")) == 5
 

@@ -54,7 +54,7 @@ test "each shoe's card follows it into a line, aside, and back" {
   tab.click("Leave a shoe at Notary")
   stroll_for(90)
   expect text(tab, ".shoes b, .shoes small")
-    == "At Health | served at 11:32 | At Notary | will be missed"
+    == "At Health | 11:32, lacks stamps | At Notary | will be missed"
   stroll_for(35)
   expect text(tab, ".shoes b, .shoes small")
     == "On your foot | ready to leave | By Notary | needs fetching"

@@ -2,11 +2,11 @@
 
 li {
   display: grid;
-  grid-template-columns: 2.1rem 1fr;
+  grid-template-columns: 1.9rem 1fr;
   align-items: center;
   column-gap: 0.4rem;
   margin: 0;
-  padding: 0.3rem 0.5rem;
+  padding: 0.3rem 0.4rem;
   border: 1.5px solid var(--rule);
   border-radius: 0.6rem;
   background: var(--paper);
