@@ -2,7 +2,7 @@
 //
 // There, clerks wait for 45 minutes, and the office closes at 4:00. Health needs Tax and Records,
 // and Notary needs Photo and Tax. The player reaches the five mats at :08, :20, :32, :44 and :56.
-import test_tabs { BrowserTab, becomes_true, css, open_tab, wait }
+import test_tabs { BrowserTab, css, open_tab, wait }
 
 // A test that makes a sound has to move to Chromium, which is slower, so this mutes the page.
 pub fn open_game() -> BrowserTab {
@@ -23,7 +23,7 @@ pub fn text(tab: BrowserTab, selector: Str) -> Text { tab.texts(css(selector)).j
 // Three of the office's minutes pass in each second.
 pub fn stroll_for(minutes: Int) { wait(1s * minutes / 3) }
 
-// Presses at each of these minutes after opening, and waits for the report.
+// Presses at each of these minutes after opening, and hurries on to the report.
 pub fn play_day(tab: BrowserTab, presses: [Int]) {
   var now = 0
   for minutes in presses {
@@ -32,7 +32,13 @@ pub fn play_day(tab: BrowserTab, presses: [Int]) {
     now = minutes
   }
 
-  expect becomes_true(3m, () => tab.count(css(".certificate")) == 1)
+  tab.click("Hurry")
+  for _ in 0..10 {
+    wait(5s)
+    if tab.count(css(".certificate")) == 1 { return }
+  }
+
+  panic("the report never came")
 }
 
 // Photo, Records, Tax, Notary and Health, which are stamped at 10:08, 10:44, 11:20, 11:56 and

@@ -45,7 +45,6 @@ test "closing ends the day, and the report shows the wasted wait" {
 test "a regular shows how it's done, and the player gets no credit" {
   set_time_limit(180s)
   tab = start_game()
-  tab.click("Hurry")
   play_day(tab, [])
   tab.click("Watch a regular")
   tab.click("Hurry")
