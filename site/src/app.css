@@ -25,15 +25,10 @@ main { display: grid; grid-template-columns: minmax(0, 1fr) 24rem; height: 100dv
   text-align: center;
   text-wrap: balance;
   user-select: none;
+  animation: pop 0.18s;
 }
 
-.news .passing { animation: pass 3.5s forwards; }
-
-@keyframes pass {
-  0% { opacity: 0; scale: 0.8; }
-  5%, 85% { opacity: 1; scale: 1; }
-  100% { opacity: 0; }
-}
+@keyframes pop { from { opacity: 0; scale: 0.8; } }
 
 /* On an upright screen, the courtyard goes between the parts of the panel. */
 @media (orientation: portrait) {

@@ -39,8 +39,8 @@ view News() {
   <p class="news" role="status">
     if play.phase == :paused {
       <span>"Paused. Take your time."</span>
-    } else if play.visit.log.last() is some(entry) {
-      <span class="passing" key={play.visit.log.size}>{news(entry)}</span>
+    } else if play.visit.log.last() is some(entry) and entry.is_news(play.visit.now) {
+      <span key={play.visit.log.size}>{news(entry)}</span>
     }
   </p>
 }

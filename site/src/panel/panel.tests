@@ -55,10 +55,15 @@ test "each shoe's card follows it into a line, aside, and back" {
   stroll_for(90)
   expect text(tab, ".shoes b, .shoes small")
     == "At Health | 11:32, lacks stamps | At Notary | will be missed"
-  stroll_for(35)
+  stroll_for(11)
+  expect text(tab, ".verdict.desk-health") == "REFUSED"
+  expect text(tab, ".news") == "Health turned you away for want of a stamp."
+  stroll_for(12)
+  expect text(tab, ".verdict, .news span") == ""
+  stroll_for(12)
   expect text(tab, ".shoes b, .shoes small")
     == "On your foot | ready to leave | By Notary | needs fetching"
-  expect text(tab, ".verdict") == "REFUSED | MISSED"
+  expect text(tab, ".verdict.desk-notary") == "MISSED"
 }
 
 test "the briefing gives the length of a turn, and the time to beat" {

@@ -1,5 +1,6 @@
 // One visit to the office. Only two things change it: time passes, or the player presses.
 import ./circuit { Desk, is_at_counter, nearest }
+import ./clock { minute }
 import ./line { Foot, Holder, Line }
 import ./office { Office }
 
@@ -14,6 +15,9 @@ pub type Move = drop(Foot) | reclaim(Foot) | keep_walking | already_stamped | ba
 
 pub type Happening = dropped | called | stamped | turned_away | missed | withdrawn | fetched
 pub data Entry { at: Int, what: Happening, desk: Desk, foot: Foot }
+
+// Whether it's recent enough to be announced.
+pub fn Entry.is_news(self, now: Int) -> Bool { now - @at < 8 * minute }
 
 pub type Visit {
   pub readonly office: Office,

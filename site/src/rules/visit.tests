@@ -1,4 +1,4 @@
-import ./clock { minute, time_of_day }
+import ./clock { time_of_day }
 import ./fixtures { early_birds, empty_office, office_with_photo_line, stroll_until }
 
 fn story(visit: Visit) -> List<Text> {

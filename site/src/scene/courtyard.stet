@@ -29,7 +29,7 @@ pub view Courtyard() {
     for desk in Desk.all { <Queue visit={play.visit} desk={desk}/> }
     <Walker visit={play.visit} ticks={F64(play.visit.now) + play.tick_share}/>
     if play.phase == :ready { <Introduction/> }
-    <Verdicts log={play.visit.log}/>
+    <Verdicts visit={play.visit}/>
   </svg>
 }
 

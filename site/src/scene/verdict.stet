@@ -1,5 +1,5 @@
 // The mark that lands on a kiosk for a moment when the player's turn there ends.
-import ../rules/visit { Entry, Happening }
+import ../rules/visit { Happening, Visit }
 import ./layout { plot }
 
 table word(what: Happening) -> Str? {
@@ -9,8 +9,9 @@ table word(what: Happening) -> Str? {
   :dropped or :called or :withdrawn or :fetched => none
 }
 
-pub view Verdicts(log: [Entry]) {
-  for i, entry in log key i {
+pub view Verdicts(visit: Visit) {
+  for i, entry in visit.log key i {
+    if not entry.is_news(visit.now) { continue }
     shown = word(entry.what) else continue
     <g transform="{plot(entry.desk).kiosk.translation()} translate(0 -84)">
       <g class="verdict desk-{entry.desk.name}" class.loss={entry.what != :stamped}>
