@@ -79,3 +79,8 @@ test "the courtyard and the big button fit on the screen together" {
     expect box.y >= 0.0 and box.y + box.height <= F64(height)
   }
 }
+
+test "random clicks and reloads never break the page" {
+  set_time_limit(120s)
+  start_game().run_random_steps(40)
+}

@@ -1,6 +1,6 @@
 // On the first day, the lines start with these stacks of folders, from the front.
 //   Photo 2 3, Tax 1 1 1 2, Health 1 2 2 1 2 1, Records 2 3, Notary 2 1 2 2 3
-import test_tabs { css, open_tab }
+import test_tabs { css, open_tab, wait }
 
 with test_tabs
 
@@ -25,4 +25,15 @@ test "every stack of folders is drawn, and has an owner" {
   expect Desk.all.map(desk => tab.count(css(".queue.desk-{desk.name} .place"))) == [2, 4, 6, 2, 5]
   expect Desk.all.map(desk => tab.count(css(".queue.desk-{desk.name} .folder"))) == [5, 5, 9, 5, 10]
   expect tab.count(css(".neighbor")) == 19 and tab.count(css(".neighbor.up")) == 5
+}
+
+test "the player is on Health's mat, at the top of the path, at 9:34" {
+  tab = open_tab("/")
+  tab.set_frame_rate(5)
+  tab.click("Start strolling")
+
+  // The last frame is at 11.4 seconds, which is one tick, or 1.2 degrees, past the top.
+  wait(11_500ms)
+  expect tab.count(css(".carpet.nearest")) == 1 and tab.count(css(".nearest.desk-health")) == 1
+  expect tab.count(css(".walker[transform^='translate(525.8 300.0)']")) == 1
 }
