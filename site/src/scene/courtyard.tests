@@ -32,8 +32,8 @@ test "the player is on Health's mat, at the top of the path, at 9:34" {
   tab.set_frame_rate(5)
   tab.click("Start strolling")
 
-  // The last frame is at 11.4 seconds, which is one tick, or 1.2 degrees, past the top.
-  wait(11_500ms)
+  // This is one tick, or 1.2 degrees, past the top.
+  wait(11_400ms)
   expect tab.count(css(".carpet.nearest")) == 1 and tab.count(css(".nearest.desk-health")) == 1
   expect tab.count(css(".walker[transform^='translate(525.8 300.0)']")) == 1
 }
