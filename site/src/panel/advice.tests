@@ -15,6 +15,10 @@ test "five folders put the turn across the next pass" {
   expect tab.attribute(css(".turn"), "x") == "94" and tab.attribute(css(".turn"), "width") == "85"
   expect tab.attribute(css(".pass", text: "here at 10:08"), "transform") == "translate(128 0)"
 
+  // Give or take a tenth, the turn falls between 45 and 100 minutes from now.
+  expect tab.attribute(css(".doubt"), "x") == "85"
+  expect tab.attribute(css(".doubt"), "width") == "103"
+
   tab.click("Leave a shoe at Photo")
   expect text(tab, ".advice h2") == "Your place at Photo"
 }

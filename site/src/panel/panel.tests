@@ -14,6 +14,8 @@ test "the clock and the time left add up to closing time" {
   wait(300ms)
   expect text(tab, ".day-clock strong, .day-clock span")
     == "10:40 | 5 h 20 min left | Closes at 4:00"
+  expect [1, 2, 3].filter_map(lap => tab.attribute(css(".laps > :nth-child({lap}) > div"), "style"))
+    == ["width: 100%;", "width: 68%;", "width: 0%;"]
 }
 
 test "the form puts each window to the right of those that it needs, with an arrow from each" {
@@ -34,6 +36,7 @@ test "the form shows where a shoe is, and then its stamp" {
   tab = start_game()
   tab.click("Leave a shoe at Photo")
   expect tab.count(css(".box .sneaker")) == 1 and tab.count(css(".box.desk-photo .sneaker")) == 1
+  expect text(tab, ".shoes small") == "served at 10:08 | ready to leave"
   stroll_for(70)
   expect boxes(tab, "aria-label") == [
     "Photo: stamped",

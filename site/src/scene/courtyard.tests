@@ -1,6 +1,7 @@
 // On the first day, the lines start with these stacks of folders, from the front.
 //   Photo 2 3, Tax 1 1 1 2, Health 1 2 2 1 2 1, Records 2 3, Notary 2 1 2 2 3
 import test_tabs { css, open_tab, wait }
+import ../playing { start_game }
 
 with test_tabs
 
@@ -36,4 +37,16 @@ test "the player is on Health's mat, at the top of the path, at 9:34" {
   wait(11_400ms)
   expect tab.count(css(".carpet.nearest")) == 1 and tab.count(css(".nearest.desk-health")) == 1
   expect tab.count(css(".walker[transform^='translate(525.8 300.0)']")) == 1
+}
+
+test "a called shoe stands at the front, in a ring that shows what's left of its turn" {
+  tab = start_game()
+  tab.click("Leave a shoe at Photo")
+
+  // The turn starts at tick 257, so at tick 303 it has 179 of its 225 ticks left.
+  wait(20_230ms)
+  expect tab.attribute(css(".called .patience"), "stroke-dasharray") == "80 100"
+  front = ".queue.desk-photo .place:nth-child(1)"
+  expect tab.count(css("{front} .called")) == 1
+  expect tab.attribute(css(front), "style") == "translate: 274px 786px;"
 }
