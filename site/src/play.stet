@@ -1,11 +1,11 @@
 // The visit that's on the screen, and the loop that moves it on.
+import ./progress
 import ./rules/calendar { days }
 import ./rules/planner { quickest }
-import ./progress
-import ./sound
 import ./rules/record { Best }
 import ./rules/score { stars }
 import ./rules/visit { Visit }
+import ./sound
 
 // A lap takes 20 seconds.
 const ticks_a_second = 15.0

@@ -6,8 +6,8 @@ import ./advice { Advice }
 import ./big_button { BigButton }
 import ./day_clock { DayClock }
 import ./form { Form }
-import ./toolbar { Toolbar }
 import ./shoes { Shoes }
+import ./toolbar { Toolbar }
 
 pub view Panel() {
   <div class="panel">

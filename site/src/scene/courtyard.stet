@@ -1,13 +1,13 @@
 // The whole picture, from back to front.
-import ../rules/circuit { Desk, counter_time, nearest, stretch }
 import ../play
-import ./verdict { Verdicts }
-import ./walker { Introduction, Walker }
+import ../rules/circuit { Desk, counter_time, nearest, stretch }
 import ./grounds { Backdrop, Sky, Tree }
 import ./kiosk { Kiosk }
+import ./layout { on_path, path_between, plot }
 import ./neighbors { Neighbors }
 import ./queue { Queue }
-import ./layout { on_path, path_between, plot }
+import ./verdict { Verdicts }
+import ./walker { Introduction, Walker }
 
 pub view Courtyard() {
   <svg

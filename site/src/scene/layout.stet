@@ -1,7 +1,7 @@
 // Where things stand in the courtyard, in the picture's units.
 import math { tau }
-import ../rules/visit { full_line }
 import ../rules/circuit { Desk, counter_time, lap, stretch }
+import ../rules/visit { full_line }
 
 pub const width = 1040
 pub const height = 880
