@@ -22,7 +22,8 @@ fn check_outcome(visit: Visit, entry: Entry, predicted: (Int, Bool)) {
   expect (entry.at, entry.what != :missed) == predicted
   if entry.what == :missed { return }
 
-  earned = visit.log.filter(other => other.what == :stamped).map(other => other.desk)
+  earlier = visit.log.filter(other => other.at < entry.at)
+  earned = earlier.filter(other => other.what == :stamped).map(other => other.desk)
   needs = visit.office.clerk(entry.desk).needs
   expect (entry.what == :stamped) == needs.all(need => earned.has(need))
 }
