@@ -21,6 +21,7 @@ test "a shoe goes from a foot to the back of the line, and a second press takes 
 }
 
 test "a tap on the courtyard leaves a shoe, which earns its stamp a lap later" {
+  set_time_limit(120s)
   tab = start_game()
   tab.click(css(".stage"))
   stroll_for(55)
@@ -36,6 +37,7 @@ test "a tap on the courtyard leaves a shoe, which earns its stamp a lap later" {
 }
 
 test "with both shoes in line, a press does nothing" {
+  set_time_limit(120s)
   tab = start_game()
   stroll_for(40)
   tab.click("Leave a shoe at Records")

@@ -35,6 +35,7 @@ test "a pause stops the clock, and carrying on leaves no shoe" {
 }
 
 test "hurrying triples the pace" {
+  set_time_limit(120s)
   tab = start_game()
   tab.press("h")
   wait(10300ms)

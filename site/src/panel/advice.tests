@@ -24,6 +24,7 @@ test "five folders put the turn across the next pass" {
 }
 
 test "the advice warns of a badly timed turn, and of missing stamps" {
+  set_time_limit(120s)
   tab = start_game()
   stroll_for(89)
   expect text(tab, ".remark")

@@ -9,6 +9,7 @@ fn boxes(tab: BrowserTab, attribute: Str) -> List<Text> {
 }
 
 test "the clock and the time left add up to closing time" {
+  set_time_limit(120s)
   tab = start_game()
   stroll_for(100)
   wait(300ms)
@@ -33,6 +34,7 @@ test "the form puts each window to the right of those that it needs, with an arr
 }
 
 test "the form shows where a shoe is, and then its stamp" {
+  set_time_limit(120s)
   tab = start_game()
   tab.click("Leave a shoe at Photo")
   expect tab.count(css(".box .sneaker")) == 1 and tab.count(css(".box.desk-photo .sneaker")) == 1

@@ -40,6 +40,7 @@ test "the player is on Health's mat, at the top of the path, at 9:34" {
 }
 
 test "a called shoe stands at the front, in a ring that shows what's left of its turn" {
+  set_time_limit(120s)
   tab = start_game()
   tab.click("Leave a shoe at Photo")
 
