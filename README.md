@@ -40,7 +40,7 @@ P pauses, H hurries, R restarts, M mutes, D chooses a day, and ? explains.
 
 - Arriving means crossing the mat, and needs no press.
 - A shoe whose turn you missed stays by its window until you press there to fetch it.
-- A press is ignored where it could only hurt: at a window whose stamp you have, and while a clerk is calling you and your stamps are in order. The button says so.
+- A press is ignored where it could only hurt: at a window whose stamp you have, and while a clerk is calling you, your stamps are in order and you'll reach the mat in time. The button says so.
 - Taking a shoe out of line gives up the place, but doesn't cost the star for losing none.
 - Outside a dialog, Space is always the game's button. Enter works the button that has the focus.
 - Leaving the tab or the window pauses the day.

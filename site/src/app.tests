@@ -69,6 +69,21 @@ test "a shoe whose turn was missed lies by its window until it's fetched" {
   expect tab.count(css(".set-aside")) == 0 and tab.count(css(".walker .sneaker")) == 2
 }
 
+test "the button offers to take out a called shoe that will be missed" {
+  set_time_limit(120s)
+  tab = open_game()
+  tab.click("Days")
+  tab.click(css(".day-2"))
+  tab.click("Start strolling")
+  stroll_for(138)
+  tab.click("Leave a shoe at Tax")
+  stroll_for(116)
+  expect text(tab, ".desk-tax .slate") == "You!"
+  expect text(tab, ".shoes small") == "will be missed | ready to leave"
+  tab.click("Take your shoe out of line")
+  expect text(tab, ".news") == "You gave up your place at Tax."
+}
+
 test "the courtyard and the big button fit on the screen together" {
   set_time_limit(120s)
   (width, height) = each((360, 640), (820, 1180), (844, 390), (1280, 640))

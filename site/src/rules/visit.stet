@@ -1,5 +1,5 @@
 // One visit to the office. Only two things change it: time passes, or the player presses.
-import ./circuit { Desk, is_at_counter, nearest }
+import ./circuit { Desk, arrival, is_at_counter, nearest }
 import ./clock { minute }
 import ./line { Foot, Holder, Line }
 import ./office { Office }
@@ -74,11 +74,20 @@ pub fn Visit.shoe_at(self, spot: Spot) -> Foot? {
 
 pub fn Visit.move(self) -> Move {
   desk = nearest(@now)
-  if @line(desk).called() is not none and @has_papers_for(desk) { return :keep_walking }
+  if @will_answer_call(desk) and @has_papers_for(desk) { return :keep_walking }
   if @shoe_at(:in_line(desk)) is some(foot) { return :reclaim(foot) }
   if @shoe_at(:set_aside(desk)) is some(foot) { return :reclaim(foot) }
   if @has_stamp(desk) { return :already_stamped }
   if @shoe_at(:worn) is some(foot) { :drop(foot) } else { :barefoot }
+}
+
+// Whether this clerk is calling the player, and still will be when the player is on the mat.
+fn Visit.will_answer_call(self, desk: Desk) -> Bool {
+  waiting = @line(desk)
+  if waiting.called() is none { return false }
+  if is_at_counter(desk, @now) { return true }
+  turn_ends_at = @now + waiting.places[0].turn_length - waiting.spent
+  arrival(desk, @now) < min(turn_ends_at, @office.closes_at)
 }
 
 pub fn Visit.press(edit self) {

@@ -1,3 +1,4 @@
+import ./calendar { days }
 import ./clock { time_of_day }
 import ./fixtures { early_birds, empty_office, office_with_photo_line, stroll_until }
 
@@ -111,4 +112,30 @@ test "the fifth stamp wins only if it comes before closing" {
   }
 
   expect visit.is_over() and visit.is_won() == is_won and visit.now == 56 * minute
+}
+
+test "a shoe that's called too early to be met can still be taken out" {
+  var visit = Visit(days[2].office())
+  stroll_until(edit visit, 137)
+  visit.press()
+  stroll_until(edit visit, 254)
+  expect visit.line(:tax).called() == :left and visit.has_papers_for(:tax)
+  visit.press()
+  expect story(visit)[0] == "11:17 dropped tax" and story(visit).last() == "1:14 withdrawn tax"
+}
+
+// The mat starts at 68 minutes, so a 30-minute turn that starts at 38 is over just too soon.
+test "a press is ignored only if the turn and the day both last until the mat" {
+  (takes, closes_at, expected) = each(
+    (38 * minute, 99 * minute, Move.reclaim(:left)),
+    (38 * minute + 1, 99 * minute, Move.keep_walking),
+    (50 * minute, 68 * minute, Move.reclaim(:left)),
+    (50 * minute, 68 * minute + 1, Move.keep_walking),
+  )
+  var office = Office { ..office_with_photo_line([1]), closes_at }
+  office.clerks[0].neighbors[0].takes = takes
+  var visit = drop_at_photo(office, each(60, 67))
+  expect visit.move() == expected
+  stroll_until(edit visit, 72)
+  expect visit.has_stamp(:photo) == (expected == :keep_walking)
 }
