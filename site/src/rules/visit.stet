@@ -1,7 +1,7 @@
 // One visit to the office. Only two things change it: time passes, or the player presses.
 import ./circuit { Desk, arrival, is_at_counter, nearest }
 import ./clock { minute }
-import ./line { Foot, Holder, Line }
+import ./line { Foot, Holder, Line, Place }
 import ./office { Office }
 
 // A neighbor who finds this many places in a line waits for room. The player can always join.
@@ -9,6 +9,8 @@ pub const full_line = 6
 
 // A shoe whose turn has passed is set aside by its window, until the player comes for it.
 pub type Spot = worn | in_line(Desk) | set_aside(Desk)
+
+spec fn is_at(spot: Spot, desk: Desk) -> Bool { spot == :in_line(desk) or spot == :set_aside(desk) }
 
 // What a press does. The last three change nothing, and say why.
 pub type Move = drop(Foot) | reclaim(Foot) | keep_walking | already_stamped | barefoot
@@ -36,6 +38,11 @@ pub type Visit {
     every desk: Desk {
       @lines[Int(desk)].held_by(foot) == if @shoes[Int(foot)] == :in_line(desk) { 1 } else { 0 }
     }
+  }
+  // A window has at most one of the shoes, and none once it has given its stamp.
+  claim every desk: Desk { not (is_at(@shoes[0], desk) and is_at(@shoes[1], desk)) }
+  claim every desk: Desk {
+    if @stamps[Int(desk)] { not is_at(@shoes[0], desk) and not is_at(@shoes[1], desk) }
   }
   // The form never has a stamp without those that it needs.
   claim every desk: Desk {
@@ -73,6 +80,19 @@ pub fn Visit.shoe_at(self, spot: Spot) -> Foot? {
 }
 
 pub fn Visit.move(self) -> Move {
+  spec here = nearest(@now)
+
+  // A shoe can be reclaimed at its own window and nowhere else, unless it's about to earn a stamp.
+  claim every foot: Foot {
+    (result == :reclaim(foot)) == (is_at(@spot(foot), here) and result != :keep_walking)
+  }
+
+  // A shoe that's worn can be left wherever there's no stamp or shoe yet.
+  spec is_vacant = not @has_stamp(here) and every foot: Foot { not is_at(@spot(foot), here) }
+  claim (result is :drop(_)) == (is_vacant and (@spot(:left) == :worn or @spot(:right) == :worn))
+  claim if result is :drop(foot) { @spot(foot) == :worn }
+  claim (result == :already_stamped) == @has_stamp(here)
+
   desk = nearest(@now)
   if @will_answer_call(desk) and @has_papers_for(desk) { return :keep_walking }
   if @shoe_at(:in_line(desk)) is some(foot) { return :reclaim(foot) }
@@ -92,9 +112,16 @@ fn Visit.will_answer_call(self, desk: Desk) -> Bool {
 
 pub fn Visit.press(edit self) {
   claim @stamps == old @stamps and @now == old @now and identical(@office, old @office)
-  claim if old @is_over() { identical(self, old self) }
+  claim if old @is_over() { identical(self, old self) } else { is_move_made(old self, self) }
+
+  // Nothing happens at any other window, so a shoe can't be fetched from afar.
   claim every other: Desk {
     other == nearest(@now) or @line(other) == (old self).line(other)
+  }
+
+  claim every foot: Foot {
+    was = (old self).spot(foot)
+    was == :worn or is_at(was, nearest(@now)) or @spot(foot) == was
   }
 
   if @is_over() { return }
@@ -110,6 +137,31 @@ pub fn Visit.press(edit self) {
       @put_on(foot)
     }
     :keep_walking | :already_stamped | :barefoot => return
+  }
+}
+
+// A dropped shoe goes behind everyone, and a reclaimed one leaves everyone else as they were.
+spec fn is_move_made(before: Visit, after: Visit) -> Bool {
+  desk = nearest(before.now)
+  (was, now) = (before.line(desk), after.line(desk))
+  match before.move() {
+    :drop(foot) => {
+      turn_length = before.office.patience
+      place = Place { ticket: was.next_ticket, holder: :shoe(foot), turn_length }
+      moves_one_shoe(before, after, foot, :in_line(desk))
+        and now.places == was.places + [place]
+        and now.spent == was.spent
+    }
+    :reclaim(foot) => moves_one_shoe(before, after, foot, :worn)
+      and now.places == was.places.filter(place => place.holder != :shoe(foot))
+      and now.spent == if was.called() == foot { 0 } else { was.spent }
+    :keep_walking | :already_stamped | :barefoot => identical(after, before)
+  }
+}
+
+spec fn moves_one_shoe(before: Visit, after: Visit, moved: Foot, to: Spot) -> Bool {
+  every foot: Foot {
+    after.spot(foot) == if foot == moved { to } else { before.spot(foot) }
   }
 }
 

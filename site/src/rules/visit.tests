@@ -33,6 +33,22 @@ test "a turn that passes loses the place, and the shoe waits to be fetched" {
   expect visit.spot(:left) == :worn
 }
 
+test "a shoe that's set aside is fetched only at its own window, even by a barefoot player" {
+  var office = office_with_photo_line([2])
+  office.clerks[1].neighbors = early_birds([3])
+  var visit = drop_at_photo(office, 12)
+  visit.press()
+
+  (minutes, left, right) = each(
+    (66, Spot.worn, Spot.set_aside(:tax)),
+    (78, Spot.set_aside(:photo), Spot.worn),
+    (90, Spot.set_aside(:photo), Spot.set_aside(:tax)),
+  )
+  stroll_until(edit visit, minutes)
+  visit.press()
+  expect visit.spot(:left) == left and visit.spot(:right) == right
+}
+
 test "a turn counts from its first tick to its last, and no further" {
   (takes, is_stamped) = each(
     (38 * minute, false),
