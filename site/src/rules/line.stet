@@ -66,6 +66,7 @@ pub fn Line.serve(edit self) -> Holder? {
 // Takes a shoe out, and leaves everyone else in order.
 pub fn Line.withdraw(edit self, foot: Foot) {
   claim @places == (old @places).filter(place => place.holder != :shoe(foot))
+  claim if old @called() == foot and old @held_by(foot) == 1 { @places == (old @places)[1..] }
 
   if @called() == foot { @spent = 0 }
   @places.retain(place => place.holder != :shoe(foot))

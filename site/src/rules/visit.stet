@@ -180,6 +180,24 @@ pub fn Visit.tick(edit self) {
     }
   }
 
+  // The clock moves by one tick, and each line is served for just as long. The winning stamp stops
+  // both, and only its own place goes.
+  spec was_open = not old @is_over()
+  claim @now == old @now + if was_open and not @is_won() { 1 } else { 0 }
+  claim every desk: Desk {
+    has_met = meets_clerk(old self, desk)
+    if was_open and not @is_won() {
+      is_served_once(old self, self, desk, has_met)
+    } else {
+      @line(desk).places == (old self).line(desk).places[if has_met { 1 } else { 0 }..]
+    }
+  }
+
+  // A shoe leaves its line only by meeting the clerk, or when its turn runs out.
+  claim every foot: Foot {
+    if was_open { @spot(foot) == spot_after_tick(old self, foot) }
+  }
+
   claim identical(@office, old @office)
   claim if old @is_over() { identical(self, old self) }
 
@@ -203,7 +221,38 @@ spec fn has_needs(visit: Visit, desk: Desk) -> Bool {
   every need in visit.office.clerk(desk).needs { visit.stamps[Int(need)] }
 }
 
+// A shoe whose owner has met the clerk leaves first. Then the front place gets one tick, and leaves
+// if that ends its turn. Everyone else stays in order, ahead of any neighbor who joins.
+spec fn is_served_once(before: Visit, after: Visit, desk: Desk, has_met: Bool) -> Bool {
+  (was, now) = (before.line(desk), after.line(desk))
+  front = if has_met { 1 } else { 0 }
+  spent = if has_met { 1 } else { was.spent + 1 }
+  is_turn_over = was.places.size > front and spent >= was.places[front].turn_length
+  staying = was.places[if is_turn_over { front + 1 } else { front }..]
+  now.places == staying + newcomers(before, desk, after.now, staying.size)
+    and now.spent == if is_turn_over or staying.is_empty() { 0 } else { spent }
+}
+
+// The clerk's next neighbor, if they've come by this time and there's room.
+spec fn newcomers(visit: Visit, desk: Desk, at: Int, line_size: Int) -> [Place] {
+  next = visit.office.clerk(desk).neighbors.get(visit.admitted[Int(desk)]) else return []
+  if at < next.comes_at or line_size >= full_line { return [] }
+  [Place { ticket: visit.line(desk).next_ticket, holder: :neighbor(next), turn_length: next.takes }]
+}
+
+spec fn spot_after_tick(visit: Visit, foot: Foot) -> Spot {
+  desk = nearest(visit.now)
+  if meets_clerk(visit, desk) and visit.line(desk).called() == foot { return :worn }
+  spot_after_serving(visit, foot, 5)
+}
+
 fn Visit.step_up(edit self, desk: Desk) {
+  // Only the called shoe leaves, and whoever's next starts a whole turn.
+  spec was = (old self).line(desk)
+  claim if was.called() is not none {
+    @line(desk).places == was.places[1..] and @line(desk).spent == 0
+  }
+
   foot = @line(desk).called() else return
   @put_on(foot)
   if @has_papers_for(desk) {
@@ -217,10 +266,15 @@ fn Visit.step_up(edit self, desk: Desk) {
 fn Visit.serve_lines(edit self) {
   // A shoe is set aside when its turn runs out, and otherwise stays where it is.
   claim every foot: Foot { @spot(foot) == spot_after_serving(old self, foot, 5) }
+  claim every desk: Desk { is_served_once(old self, self, desk, false) }
 
   for done, desk in Desk.all {
     invariant every foot: Foot { @spot(foot) == spot_after_serving(old self, foot, done) }
     invariant every later in done..5 { identical(@lines[later], old @lines[later]) }
+    invariant every later in done..5 { @admitted[later] == old @admitted[later] }
+    invariant every served: Desk {
+      if Int(served) < done { is_served_once(old self, self, served, false) }
+    }
 
     @serve(desk)
     @admit_neighbor(desk)
