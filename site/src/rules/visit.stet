@@ -1,8 +1,10 @@
 // One visit to the office. Only two things change it: time passes, or the player presses.
-import ./circuit { Desk, arrival, is_at_counter, nearest }
+import ./circuit { Desk, arrival, counter_time, is_at_counter, nearest, stretch }
 import ./clock { minute }
 import ./line { Foot, Holder, Line, Place }
 import ./office { Office }
+
+part ignored_press
 
 // A neighbor who finds this many places in a line waits for room. The player can always join.
 pub const full_line = 6
@@ -91,7 +93,10 @@ pub fn Visit.move(self) -> Move {
   spec is_vacant = not @has_stamp(here) and every foot: Foot { not is_at(@spot(foot), here) }
   claim (result is :drop(_)) == (is_vacant and (@spot(:left) == :worn or @spot(:right) == :worn))
   claim if result is :drop(foot) { @spot(foot) == :worn }
+
+  // Otherwise, with a shoe to leave or reclaim, a press is ignored in just these two cases.
   claim (result == :already_stamped) == @has_stamp(here)
+  claim (result == :keep_walking) == (call_lasts_until_mat(self, here) and has_needs(self, here))
 
   desk = nearest(@now)
   if @will_answer_call(desk) and @has_papers_for(desk) { return :keep_walking }
@@ -99,6 +104,15 @@ pub fn Visit.move(self) -> Move {
   if @shoe_at(:set_aside(desk)) is some(foot) { return :reclaim(foot) }
   if @has_stamp(desk) { return :already_stamped }
   if @shoe_at(:worn) is some(foot) { :drop(foot) } else { :barefoot }
+}
+
+spec fn call_lasts_until_mat(visit: Visit, desk: Desk) -> Bool {
+  waiting = visit.line(desk)
+  if waiting.called() is none { return false }
+  walk = stretch - counter_time - visit.now.floor_mod(stretch)
+  walk <= 0
+    or (waiting.spent + walk < waiting.places[0].turn_length
+      and visit.now + walk < visit.office.closes_at)
 }
 
 // Whether this clerk is calling the player, and still will be when the player is on the mat.

@@ -152,6 +152,7 @@ test "a press is ignored only if the turn and the day both last until the mat" {
   office.clerks[0].neighbors[0].takes = takes
   var visit = drop_at_photo(office, each(60, 67))
   expect visit.move() == expected
+  expect walking_on_earns_stamp(visit) == (expected == :keep_walking)
   stroll_until(edit visit, 72)
   expect visit.has_stamp(:photo) == (expected == :keep_walking)
 }
