@@ -16,6 +16,13 @@ pub fn Record.add_win(edit self, day: Int, win: Best) {
     @bests.get(number) is some(best) and is_as_good(best, earlier)
   }
 
+  // Nor does it give one that wasn't earned, on this day or another.
+  claim every other: Int { other == day or @bests.get(other) == (old @bests).get(other) }
+  spec previous = (old @bests).get(day)
+  claim @bests.get(day) is some(best)
+    and (best.stars == win.stars or previous?.stars == best.stars)
+    and (best.finished_at == win.finished_at or previous?.finished_at == best.finished_at)
+
   known = @bests.get(day) else win
   @bests[day] = Best {
     stars: max(known.stars, win.stars),

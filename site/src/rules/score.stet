@@ -1,7 +1,8 @@
 // How a finished visit is judged and retold.
 import ./circuit { Desk, counter_time }
+import ./clock { minute }
 import ./line { Foot }
-import ./visit { Visit }
+import ./visit { Visit, losses }
 
 // Each is worth a star.
 pub type Merit = permit | tidy | quick
@@ -10,6 +11,14 @@ pub type Merit = permit | tidy | quick
 pub fn earns(visit: Visit, merit: Merit, par: Int) -> Bool {
   claim if result {
     every desk: Desk { visit.has_stamp(desk) }
+  }
+
+  claim if visit.is_won() {
+    result == match merit {
+      :permit => true
+      :tidy => losses(visit) == 0
+      :quick => visit.now - par < 4 * minute
+    }
   }
 
   if not visit.is_won() { return false }

@@ -56,6 +56,7 @@ pub type Visit {
 pub fn Visit.new(take office: Office) -> Visit {
   claim every foot: Foot { result.spot(foot) == :worn }
   claim every desk: Desk { not result.has_stamp(desk) }
+  claim result.now == 0 and result.log.is_empty() and identical(result.office, office)
 
   lines = [Line(), Line(), Line(), Line(), Line()]
   var visit = Visit { office, now: 0, log: [], lines, shoes: [:worn, :worn], stamps: [false; 5] }
@@ -74,8 +75,17 @@ pub fn Visit.has_papers_for(self, desk: Desk) -> Bool {
   @office.clerk(desk).needs.all(need => @has_stamp(need))
 }
 
-pub fn Visit.is_won(self) -> Bool { @stamps.all(is_stamped => is_stamped) }
-pub fn Visit.is_over(self) -> Bool { @is_won() or @now >= @office.closes_at }
+pub fn Visit.is_won(self) -> Bool {
+  claim result == every desk: Desk { @has_stamp(desk) }
+
+  @stamps.all(is_stamped => is_stamped)
+}
+
+pub fn Visit.is_over(self) -> Bool {
+  claim (not result) == (@now < @office.closes_at and not @is_won())
+
+  @is_won() or @now >= @office.closes_at
+}
 
 pub fn Visit.shoe_at(self, spot: Spot) -> Foot? {
   if @spot(:left) == spot { :left } else if @spot(:right) == spot { :right } else { none }
@@ -127,6 +137,9 @@ fn Visit.will_answer_call(self, desk: Desk) -> Bool {
 pub fn Visit.press(edit self) {
   claim @stamps == old @stamps and @now == old @now and identical(@office, old @office)
   claim if old @is_over() { identical(self, old self) } else { is_move_made(old self, self) }
+
+  // A place that's given up on purpose doesn't count as lost.
+  claim losses(self) == losses(old self)
 
   // Nothing happens at any other window, so a shoe can't be fetched from afar.
   claim every other: Desk {
@@ -212,15 +225,30 @@ pub fn Visit.tick(edit self) {
     if was_open { @spot(foot) == spot_after_tick(old self, foot) }
   }
 
+  // The log counts a loss for each shoe that leaves its line without the stamp, and no other.
+  claim losses(self) == losses(old self) + newly_lost(old self, self)
+
   claim identical(@office, old @office)
   claim if old @is_over() { identical(self, old self) }
 
   if @is_over() { return }
   if is_at_counter(nearest(@now), @now) { @step_up(nearest(@now)) }
+
+  // A win leaves no shoe in any line, so skipping the lines can't spare one.
+  prove every foot: Foot {
+    if @is_won() { @spot(foot) == :worn }
+  }
+
   if @is_won() { return }
 
   @now += 1
+  spec midway = self
   @serve_lines()
+
+  // A place may be lost at the counter or by running out, but not both.
+  prove every foot: Foot {
+    loss(old self, self, foot) == loss(old self, midway, foot) + loss(midway, self, foot)
+  }
 }
 
 spec fn meets_clerk(visit: Visit, desk: Desk) -> Bool {
@@ -260,12 +288,40 @@ spec fn spot_after_tick(visit: Visit, foot: Foot) -> Spot {
   spot_after_serving(visit, foot, 5)
 }
 
+pub spec fn losses(visit: Visit) -> Int {
+  visit.log.count(entry => entry.what == :missed or entry.what == :turned_away)
+}
+
+spec fn newly_lost(before: Visit, after: Visit) -> Int {
+  loss(before, after, :left) + loss(before, after, :right)
+}
+
+spec fn loss(before: Visit, after: Visit, foot: Foot) -> Int {
+  :in_line(desk) = before.spot(foot) else return 0
+  if after.spot(foot) == :in_line(desk) or after.has_stamp(desk) { 0 } else { 1 }
+}
+
 fn Visit.step_up(edit self, desk: Desk) {
   // Only the called shoe leaves, and whoever's next starts a whole turn.
   spec was = (old self).line(desk)
   claim if was.called() is not none {
     @line(desk).places == was.places[1..] and @line(desk).spent == 0
   }
+
+  claim every other: Desk {
+    other == desk or identical(@line(other), (old self).line(other))
+  }
+
+  claim every shoe: Foot {
+    @spot(shoe) == if was.called() == shoe { :worn } else { (old self).spot(shoe) }
+  }
+
+  claim every other: Desk {
+    is_earned = other == desk and was.called() is not none and has_needs(old self, desk)
+    @has_stamp(other) == ((old self).has_stamp(other) or is_earned)
+  }
+
+  claim losses(self) == losses(old self) + newly_lost(old self, self)
 
   foot = @line(desk).called() else return
   @put_on(foot)
@@ -281,11 +337,14 @@ fn Visit.serve_lines(edit self) {
   // A shoe is set aside when its turn runs out, and otherwise stays where it is.
   claim every foot: Foot { @spot(foot) == spot_after_serving(old self, foot, 5) }
   claim every desk: Desk { is_served_once(old self, self, desk, false) }
+  claim @stamps == old @stamps and @now == old @now and identical(@office, old @office)
+  claim losses(self) == losses(old self) + newly_lost(old self, self)
 
   for done, desk in Desk.all {
     invariant every foot: Foot { @spot(foot) == spot_after_serving(old self, foot, done) }
     invariant every later in done..5 { identical(@lines[later], old @lines[later]) }
     invariant every later in done..5 { @admitted[later] == old @admitted[later] }
+    invariant losses(self) == losses(old self) + newly_lost(old self, self)
     invariant every served: Desk {
       if Int(served) < done { is_served_once(old self, self, served, false) }
     }
