@@ -17,9 +17,18 @@ pub const lap = hour
 pub const stretch = lap / 5
 pub const counter_time = 4 * minute
 
-pub fn nearest(now: Int) -> Desk { Desk.all[now.floor_mod(lap) / stretch] }
+// The claims about a visit call the next two functions, so these are tied to the clock's face.
+spec fn minute_hand(now: Int) -> Int { now.floor_mod(60 * minute) / minute }
+
+pub fn nearest(now: Int) -> Desk {
+  claim 12 * Int(result) <= minute_hand(now) < 12 * Int(result) + 12
+
+  Desk.all[now.floor_mod(lap) / stretch]
+}
 
 pub fn is_at_counter(desk: Desk, now: Int) -> Bool {
+  claim result == (12 * Int(desk) + 8 <= minute_hand(now) < 12 * Int(desk) + 12)
+
   nearest(now) == desk and now.floor_mod(stretch) >= stretch - counter_time
 }
 
