@@ -140,6 +140,13 @@ test "a shoe that's called too early to be met can still be taken out" {
   expect story(visit)[0] == "11:17 dropped tax" and story(visit).last() == "1:14 withdrawn tax"
 }
 
+test "a shoe can be taken out until it's called, however well timed it is" {
+  var visit = drop_at_photo(office_with_photo_line([3, 3, 1]), 69)
+  expect visit.move() == :reclaim(:left)
+  stroll_until(edit visit, 70)
+  expect visit.move() == :keep_walking
+}
+
 // The mat starts at 68 minutes, so a 30-minute turn that starts at 38 is over just too soon.
 test "a press is ignored only if the turn and the day both last until the mat" {
   (takes, closes_at, expected) = each(
