@@ -57,6 +57,15 @@ test "leaving the tab pauses the day" {
   expect tab.is_visible("Leave a shoe at Photo")
 }
 
+// Twenty frames count for a quarter of a second each, which makes 15 of the office's minutes.
+test "a page that stalls doesn't skip ahead" {
+  tab = open_game()
+  tab.set_frame_rate(1)
+  tab.click("Start strolling")
+  wait(20s)
+  expect text(tab, "[role=timer]") == "9:15"
+}
+
 test "a shoe whose turn was missed lies by its window until it's fetched" {
   set_time_limit(120s)
   tab = start_game()

@@ -23,6 +23,22 @@ test "Space leaves a shoe, once, whichever button was clicked last" {
   expect tab.attribute("Hurry", "aria-pressed") == "true"
 }
 
+test "Enter works the button that has the focus, and leaves no shoe" {
+  tab = start_game()
+  tab.focus("Hurry")
+  tab.press("enter")
+  expect tab.attribute("Hurry", "aria-pressed") == "true"
+  expect text(tab, ".shoes b") == "On your foot | On your foot"
+}
+
+test "R restarts, and ? explains" {
+  tab = start_game()
+  tab.press("r")
+  expect tab.is_visible("Start strolling")
+  tab.press("?")
+  expect text(tab, "dialog h2") == "How to play"
+}
+
 test "a pause stops the clock, and carrying on leaves no shoe" {
   tab = start_game()
   wait(2300ms)

@@ -1,0 +1,53 @@
+import json
+import test_tabs { BrowserTab, css, open_tab }
+import ./playing { perfect_monday, play_day, start_game, stroll_for, text }
+import ./rules/clock { time_of_day }
+
+with test_tabs
+
+fn saved_bests(tab: BrowserTab) -> List<Text> {
+  stored = tab.stored(:local, "record") else return []
+  json.decode<Record>(stored).bests
+    .map((day, best) => "day {day}: {best.stars} stars, {time_of_day(best.finished_at)}")
+}
+
+test "a day that's lost saves nothing" {
+  set_time_limit(180s)
+  tab = start_game()
+  play_day(tab, perfect_monday[..4])
+  expect tab.has_text(css(".certificate p"), "4 of 5 stamps") and saved_bests(tab).is_empty()
+}
+
+test "a day in progress starts over after a reload" {
+  tab = start_game()
+  tab.press("space")
+  stroll_for(10)
+  tab.reload()
+  expect text(tab, "[role=timer]") == "9:00" and tab.count(css(".walker .sneaker")) == 2
+}
+
+test "a slower win in a second tab keeps the first tab's better one" {
+  set_time_limit(180s)
+  (quick, slow) = (start_game(), open_tab("/"))
+  slow.set_frame_rate(5)
+  slow.click("Start strolling")
+
+  slow_monday = [5, 17, 101, 113, 209]
+  for minutes in 5..=209 by 12 {
+    stroll_for(if minutes == 5 { 5 } else { 12 })
+    if perfect_monday.has(minutes) { quick.press("space") }
+    if slow_monday.has(minutes) { slow.press("space") }
+  }
+
+  play_day(slow, [])
+  expect text(slow, ".certificate p") == "As of 1:32, the bearer may keep a goat."
+  expect saved_bests(slow) == ["day 0: 3 stars, 12:32"]
+}
+
+test "a win is still reported when it can't be saved" {
+  set_time_limit(180s)
+  tab = start_game()
+  tab.set_storage_full(true)
+  play_day(tab, perfect_monday)
+  expect text(tab, ".certificate h2") == "Permit granted" and saved_bests(tab).is_empty()
+}
