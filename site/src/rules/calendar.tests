@@ -28,6 +28,42 @@ test "the planner can't finish any day with one shoe" {
   expect planner.quickest(days[each(0..days.size)].office(), shoes: 1) is none
 }
 
+// The estimates and the crowds share their figures, so they'd agree even if both were wrong.
+test "everyone takes as long as the help and the days' notes say" {
+  for clerk in days[each(0..days.size)].office().clerks {
+    per_folder = match clerk.pace {
+      :brisk => 5
+      :steady => 10
+      :drowsy => 15
+    }
+
+    for neighbor in clerk.neighbors {
+      match neighbor.load {
+        :folders(count) => {
+          posted = count * per_folder * minute
+          expect 10 * (neighbor.takes - posted).abs() <= posted
+        }
+        :parcel => expect 10 * minute <= neighbor.takes <= 30 * minute
+        :pillow => expect neighbor.takes == 30 * minute
+      }
+    }
+  }
+}
+
+test "the days with no estimates are the Fridays" {
+  for number, day in days {
+    expect day.has_chalk != day_name(number).starts_with("Friday")
+  }
+}
+
+test "on a day of one long chain, each window but the first needs a different one" {
+  for day in days.filter(one => one.note.contains("long chain")) {
+    clerks = day.office().clerks
+    expect clerks.map(clerk => clerk.needs.size).sorted() == [0, 1, 1, 1, 1]
+    expect Set.of(clerks.flat_map(clerk => clerk.needs)).size == 4
+  }
+}
+
 test "a day is the same on every try" { expect days[3].office() == days[3].office() }
 
 expect day_name(0) == "Monday, week 1"
