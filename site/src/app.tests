@@ -45,6 +45,7 @@ test "with both shoes in line, a press does nothing" {
   tab.click("Leave a shoe at Notary")
   stroll_for(12)
   tab.click("No shoes left")
+  expect tab.count(css(".big.idle")) == 1
   expect tab.count(css(".place .sneaker")) == 2 and tab.count(css(".walker .sock")) == 2
 }
 
@@ -74,6 +75,7 @@ test "a shoe whose turn was missed lies by its window until it's fetched" {
   stroll_for(124)
   expect text(tab, ".news") == "You missed your turn at Notary. Fetch that shoe."
   expect tab.count(css(".desk-notary .set-aside")) == 1 and tab.count(css(".place .sneaker")) == 0
+  expect tab.count(css(".big.idle")) == 0
   tab.click("Fetch your shoe")
   expect tab.count(css(".set-aside")) == 0 and tab.count(css(".walker .sneaker")) == 2
 }

@@ -1,7 +1,9 @@
 import json
 import test_tabs { BrowserTab, css, open_tab }
-import ./playing { perfect_monday, play_day, start_game, stroll_for, text }
-import ./rules/clock { time_of_day }
+import ./playing { open_game, perfect_monday, play_day, start_game, stroll_for, text }
+import ./rules/calendar { days }
+import ./rules/clock { minute, time_of_day }
+import ./rules/planner { quickest }
 
 with test_tabs
 
@@ -9,6 +11,17 @@ fn saved_bests(tab: BrowserTab) -> List<Text> {
   stored = tab.stored(:local, "record") else return []
   json.decode<Record>(stored).bests
     .map((day, best) => "day {day}: {best.stars} stars, {time_of_day(best.finished_at)}")
+}
+
+test "a win is saved under its own day" {
+  set_time_limit(180s)
+  plan = quickest(days[1].office()) else panic("there's no plan")
+  tab = open_game()
+  tab.click("Days")
+  tab.click(css(".day-1"))
+  tab.click("Start strolling")
+  play_day(tab, plan.waits.map(wait => wait.from / minute).sorted())
+  expect saved_bests(tab) == ["day 1: 3 stars, {time_of_day(plan.ends_at())}"]
 }
 
 test "a day that's lost saves nothing" {

@@ -47,6 +47,8 @@ test "a regular shows how it's done, and the player gets no credit" {
   tab = start_game()
   play_day(tab, [])
   tab.click("Watch a regular")
+  tab.press("p")
+  tab.click("Carry on")
   tab.click("Hurry")
   wait(30s)
   expect text(tab, "[role=timer]") == "12:32" and tab.count(css(".box .inked")) == 5

@@ -69,6 +69,7 @@ test "each shoe's card follows it into a line, aside, and back" {
   expect text(tab, ".shoes b, .shoes small")
     == "On your foot | ready to leave | By Notary | needs fetching"
   expect text(tab, ".verdict.desk-notary") == "MISSED"
+  expect tab.count(css(".desk-notary .set-aside")) == 1 and tab.count(css(".walker .sneaker")) == 1
 }
 
 test "the briefing gives the length of a turn, and the time to beat" {
