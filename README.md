@@ -22,25 +22,33 @@ P pauses, H hurries, R restarts, M mutes, D chooses a day, and ? explains.
 
 **Proved,** for any office and any presses:
 
-- **Lines are served strictly in order.** Nobody is ever ahead of someone who joined earlier. Places are added at the back, serving ends only the front one's turn, and taking a shoe out leaves the rest in order.
-- **You always own exactly two shoes.** Each is on your foot, in one line or set aside by one window. The lines hold a place for it only when it's in one, and then exactly one.
-- **A clerk stamps your form exactly when** you're on the mat, during your turn, with the required stamps, before closing. A press never gives a stamp, and nothing takes one away.
-- **Otherwise the place is lost.** If you meet the clerk without the stamps, the shoe goes back on your foot. When the lines are served, a shoe whose turn has run out is set aside.
-- A press changes no line but the nearest, and nothing changes once the day is over.
-- No star is earned without all five stamps, and adding a win to your record never makes it worse.
+- **Lines are served strictly in order.** Nobody is ever ahead of someone who joined earlier. A shoe that you leave goes behind everyone, and taking one out leaves the rest in order. Each tick of the clock gives one tick to the front place of every line, which goes just when its turn runs out or you meet the clerk. Neighbors join at the back.
+- **You always own exactly two shoes.** Each is on your foot, in one line or set aside by one window. The lines hold a place for it only when it's in one, and then exactly one. No window has both shoes, and one that has stamped your form has neither.
+- **A clerk stamps your form exactly when** you're on the mat, during your turn, with the required stamps, before closing. A press never gives a stamp, and nothing takes one away. Each line is the nearest for twelve minutes of every hour, and its mat takes the last four.
+- **Otherwise the place is lost.** If you meet the clerk without the stamps, the shoe goes back on your foot. If your turn runs out, it's set aside on that very tick.
+- **A press acts only at the nearest window.** It reclaims the shoe that's in line or set aside there, or else leaves one that you're wearing.
+- **It's ignored in just two cases,** if there's a shoe to leave or reclaim. One is at a window whose stamp you have. The other is during a call there, exactly when walking on would earn the stamp on this pass.
+- Nothing changes once the day is over.
+- No star is earned without all five stamps. A win earns one, a second exactly when no turn was missed or refused, and a third exactly when it's less than four minutes behind the time to beat.
+- Adding a win to your record keeps the better of each result, and changes no other day.
+
+The proofs stop at the edge of site/src/rules, so they don't cover how the page calls the rules or shows them. Nor do they say that a call ends, or never panics.
 
 **Only tested:**
 
-- That turns come and go on time, and which move a press makes. Random play on the real days is compared with plain arithmetic.
+- That each neighbor joins once, who's in line at opening, and the details of the log that feeds the news and the chart. Random play on the real days is compared with a plain second version of the game, which works out each press for itself, and the turns' times are compared with plain arithmetic.
 - That every day can be won with an hour to spare, by drops that the estimates approve of. The regular's time comes from a planner that tries one drop on each pass, so it may not be the best possible. With one shoe, that planner wins no day.
-- That a turn which the advice calls good timing is never missed, and one that it rules out is never met.
-- Everything on the page: what's drawn and said, the keys, the stars and saving. Tests play with the sound on, but don't listen to it.
+- That folders, parcels and naps take as long as the help says.
+- That a turn which the advice calls good timing is never missed, and one that it rules out is never met. The shoes' cards and the button's "Nearly there" are held to their word in the same way.
+- Everything on the page: what's drawn and said, the clock's pace, the keys, counting the stars, and saving, from one tab or two.
+
+**Not checked:** how the sounds sound, and the pause when the window loses the focus. The pause when the tab is hidden is tested.
 
 ## Choices that the brief left open
 
 - Arriving means crossing the mat, and needs no press.
 - A shoe whose turn you missed stays by its window until you press there to fetch it.
-- A press is ignored where it could only hurt: at a window whose stamp you have, and while a clerk is calling you, your stamps are in order and you'll reach the mat in time. The button says so.
+- A press is ignored in two cases where it could only hurt: at a window whose stamp you have, and while a clerk is calling you, your stamps are in order and you'll reach the mat in time. The button says so. Any other shoe can be taken out, whether it's called too early to be met or is about to be called.
 - Taking a shoe out of line gives up the place, but doesn't cost the star for losing none.
 - Outside a dialog, Space is always the game's button. Enter works the button that has the focus.
 - Leaving the tab or the window pauses the day.
@@ -49,7 +57,7 @@ P pauses, H hurries, R restarts, M mutes, D chooses a day, and ? explains.
 
 | In site/src | |
 |-|-|
-| rules/ | The game, with no vars or views. Start at visit.stet. The days are in calendar.stet. |
+| rules/ | The game, with no vars or views. Start at visit.stet. The days are in calendar.stet, and the plain version is in plain_game.tests. |
 | play.stet, commands.stet, progress.stet | The state, the frame loop and saving |
 | scene/ | The courtyard |
 | panel/, dialogs/ | Everything round it |
