@@ -6,7 +6,10 @@ import ./dialogs/report { Report }
 import ./panel/panel { Panel }
 import ./play
 import ./scene/courtyard { Courtyard }
+import ./speaker { BrowserSpeaker, Speaker }
 import ./wording { news }
+
+with Speaker = BrowserSpeaker {}
 
 var listener = shortcuts.Listener()
 

@@ -1,18 +1,12 @@
 // A few notes for each thing that happens.
-import browser
 import storage
 import ./rules/visit { Happening }
+import ./speaker { Note, Speaker }
 
 live saved_choice = storage.slot("has-sound", true)
 pub live is_on = @saved_choice.value
 
 pub fn toggle() { @saved_choice.set(not @is_on) }
-
-// A browser allows sound only after a press, so this is made for the first note.
-var audio: AudioContext? = none
-
-// Times are in seconds. The pitch slides to `bend` times what it began at.
-data Note { hertz: F64, delay: F64 = 0.0, length: F64 = 0.15, bend: F64 = 1.0, volume: F64 = 0.2 }
 
 fn tune(pitches: [F64], step: F64) -> List<Note> {
   List.filled_by(pitches.size, i => Note {
@@ -42,26 +36,5 @@ pub fn end_day(is_won: Bool) {
 }
 
 fn perform(notes: List<Note>) {
-  if not @is_on { return }
-  if @audio is none and window.supports("AudioContext") { @audio = AudioContext() }
-  context = @audio else return
-  for note in notes { schedule(context, note) }
-}
-
-fn schedule(context: AudioContext, note: Note) {
-  start = context.current_time + note.delay
-  end = start + note.length
-
-  tone = OscillatorNode(context, type: :triangle)
-  tone.frequency.set_value_at_time(note.hertz, start)
-  tone.frequency.exponential_ramp_to_value_at_time(note.hertz * note.bend, end)
-
-  fade = GainNode(context)
-  fade.gain.set_value_at_time(note.volume, start)
-  fade.gain.exponential_ramp_to_value_at_time(0.001, end)
-
-  tone.connect(fade)
-  fade.connect(context.destination)
-  tone.start(start)
-  tone.stop(end)
+  if @is_on { Speaker.play(notes) }
 }

@@ -19,3 +19,22 @@ test "the day goes on while notes play" {
   stroll_for(70)
   expect text(tab, ".news") == "Thunk! Photo stamped your form."
 }
+
+type SilentSpeaker {}
+
+SilentSpeaker is Speaker {
+  fn play(self, _notes: List<Note>) {}
+}
+
+test "a drop, a call and a stamp sound once each, unless the page is muted"
+    with Speaker = SilentSpeaker {} {
+  set_time_limit(120s)
+  is_muted = each(false, true)
+  tab = open_game()
+  if not is_muted { tab.click("Mute") }
+  tab.click("Start strolling")
+  tab.click("Leave a shoe at Photo")
+  stroll_for(70)
+  pitches = Speaker.play.calls.map(call => call.args.notes[0].hertz)
+  if is_muted { expect pitches.is_empty() } else { expect pitches == [260.0, 1568.0, 523.0] }
+}
