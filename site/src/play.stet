@@ -6,6 +6,7 @@ import ./rules/record { Best }
 import ./rules/score { stars }
 import ./rules/visit { Visit }
 import ./sound
+import ./speaker { Speaker }
 
 // A lap takes 20 seconds.
 const ticks_a_second = 15.0
@@ -79,6 +80,13 @@ pub fn toggle_hurry() { @is_hurrying = not @is_hurrying }
 
 task stroll {
   run while @phase == :strolling
+
+  await play_out_day()
+}
+
+fn play_out_day() {
+  // The clock and the saving of a win don't depend on a device that may be out of order.
+  claim never uses Speaker
 
   var last_frame = await Window.next_frame()
   while not @visit.is_over() {
