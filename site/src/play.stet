@@ -92,7 +92,6 @@ fn play_out_day() {
   while not @visit.is_over() {
     frame = await Window.next_frame()
     advance(min(frame - last_frame, longest_frame_ms) / 1000.0)
-    announce_news()
     last_frame = frame
   }
 
@@ -100,7 +99,6 @@ fn play_out_day() {
     progress.save_win(@day_number, Best { stars: stars(@visit, @par), finished_at: @visit.now })
   }
 
-  sound.end_day(@visit.is_won())
   @phase = :over
 }
 
@@ -113,9 +111,17 @@ fn advance(seconds: F64) {
   }
 }
 
-fn announce_news() {
+task announce_news {
+  restart on @visit.log.size
+
   for entry in @visit.log[@announced..] { sound.announce(entry.what) }
   @announced = @visit.log.size
+}
+
+task announce_end {
+  run while @phase == :over
+
+  sound.end_day(@visit.is_won())
 }
 
 task pause_when_away {

@@ -1,5 +1,5 @@
 import test_tabs
-import ./playing { open_game, stroll_for, text }
+import ./playing { open_game, perfect_monday, play_day, stroll_for, text }
 
 with test_tabs
 
@@ -26,6 +26,9 @@ SilentSpeaker is Speaker {
   fn play(self, _notes: List<Note>) {}
 }
 
+// The pitch that each tune began at.
+fn heard() -> List<F64> { Speaker.play.calls.map(call => call.args.notes[0].hertz) }
+
 test "a drop, a call and a stamp sound once each, unless the page is muted"
     with Speaker = SilentSpeaker {} {
   set_time_limit(120s)
@@ -35,6 +38,18 @@ test "a drop, a call and a stamp sound once each, unless the page is muted"
   tab.click("Start strolling")
   tab.click("Leave a shoe at Photo")
   stroll_for(70)
-  pitches = Speaker.play.calls.map(call => call.args.notes[0].hertz)
-  if is_muted { expect pitches.is_empty() } else { expect pitches == [260.0, 1568.0, 523.0] }
+  if is_muted { expect heard().is_empty() } else { expect heard() == [260.0, 1568.0, 523.0] }
+}
+
+test "a day ends with one tune, and the next try has its own sounds"
+    with Speaker = SilentSpeaker {} {
+  set_time_limit(180s)
+  tab = open_game()
+  tab.click("Mute")
+  tab.click("Start strolling")
+  play_day(tab, perfect_monday[..1])
+  tab.click("Try again")
+  tab.click("Start strolling")
+  tab.click("Leave a shoe at Photo")
+  expect heard() == [260.0, 1568.0, 523.0, 659.0, 260.0]
 }

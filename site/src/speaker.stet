@@ -26,8 +26,12 @@ pub BrowserSpeaker is Speaker {
   }
 }
 
+// The game is silent if the browser has no audio, or can't open the device.
 fn open_audio() -> AudioContext? {
-  if @audio is none and window.supports("AudioContext") { @audio = AudioContext() }
+  if @audio is none and window.supports("AudioContext") {
+    @audio = AudioContext() catch _ { return none }
+  }
+
   @audio
 }
 
