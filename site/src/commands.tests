@@ -23,6 +23,15 @@ test "Space leaves a shoe, once, whichever button was clicked last" {
   expect tab.attribute("Hurry", "aria-pressed") == "true"
 }
 
+test "Space with Shift still down leaves a shoe, and doesn't restart the day" {
+  tab = open_game()
+  tab.click("Restart")
+  tab.press("space")
+  stroll_for(15)
+  tab.press("shift+space")
+  expect text(tab, ".shoes b") == "At Tax | On your foot"
+}
+
 test "Enter works the button that has the focus, and leaves no shoe" {
   tab = start_game()
   tab.focus("Hurry")
