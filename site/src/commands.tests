@@ -32,6 +32,15 @@ test "Space with Shift still down leaves a shoe, and doesn't restart the day" {
   expect text(tab, ".shoes b") == "At Tax | On your foot"
 }
 
+test "Space leaves a shoe and does nothing else, whatever is held and whatever has the focus" {
+  set_time_limit(120s)
+  tab = start_game()
+  tab.focus(each("Leave a shoe at Photo", "Pause", "Hurry", "Restart", "Mute", "Days", "Help"))
+  tab.press(each("space", "shift+space", "ctrl+space", "alt+space"))
+  expect text(tab, ".shoes b") == "At Photo | On your foot" and tab.count(css("dialog")) == 0
+  expect text(tab, "[aria-pressed=true]") == "Mute"
+}
+
 test "Enter works the button that has the focus, and leaves no shoe" {
   tab = start_game()
   tab.focus("Hurry")
