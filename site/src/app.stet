@@ -1,5 +1,5 @@
 import widgets/shortcuts
-import ./commands
+import ./commands { Order }
 import ./dialogs/day_picker { DayPicker }
 import ./dialogs/help { Help }
 import ./dialogs/report { Report }
@@ -14,9 +14,15 @@ with Speaker = BrowserSpeaker {}
 var listener = shortcuts.Listener()
 
 // Space is the game's button wherever the focus is, so that it still leaves a shoe after a click on
-// Hurry. Enter works the button that has the focus.
+// Hurry. That holds with Shift or Ctrl down too, which the listener would take for another
+// shortcut. Enter works the button that has the focus.
 fn hear_key(event: KeyEvent) {
-  order = @listener.press(event, commands.all) else return
+  order = if event.key == " " {
+    Order.press
+  } else {
+    @listener.press(event, commands.all) else return
+  }
+
   event.prevent_default()
   if not event.repeat { commands.obey(order) }
 }
