@@ -108,6 +108,15 @@ test "the courtyard and the big button fit on the screen together" {
   }
 }
 
+test "a phone shows the warning of missing stamps along with the good timing" {
+  set_time_limit(120s)
+  tab = start_game()
+  tab.resize(390, 664)
+  stroll_for(29)
+  warning = tab.bounding_box(css(".remark", text: "You’ll need Tax and Records by then."))
+  expect warning.y + warning.height <= tab.bounding_box(css(".controls")).y
+}
+
 test "random clicks and reloads never break the page" {
   set_time_limit(120s)
   start_game().run_random_steps(40)
