@@ -1,4 +1,4 @@
-import test_tabs { css, wait }
+import test_tabs { BrowserTab, css, wait }
 import ./playing { open_game, start_game, stroll_for, text }
 
 with test_tabs
@@ -115,6 +115,32 @@ test "a phone shows the warning of missing stamps along with the good timing" {
   stroll_for(29)
   warning = tab.bounding_box(css(".remark", text: "You’ll need Tax and Records by then."))
   expect warning.y + warning.height <= tab.bounding_box(css(".controls")).y
+}
+
+test "the clock, the courtyard, the advice and the buttons are all in sight, from phones up" {
+  set_time_limit(180s)
+  tab = start_game()
+  stroll_for(29)
+  tab.press("p")
+
+  var cramped = List<(Int, Int)>()
+  for short in [320, 360, 390, 430, 500, 545, 560, 580, 600, 620, 660, 768, 1024] {
+    for long in [568, 640, 664, 740, 844, 1024, 1280].filter(side => side > short) {
+      for (width, height) in [(short, long), (long, short)] {
+        tab.resize(width, height)
+        if not is_all_in_sight(tab, F64(width), F64(height)) { cramped.push((width, height)) }
+      }
+    }
+  }
+
+  expect cramped == []
+}
+
+fn is_all_in_sight(tab: BrowserTab, width: F64, height: F64) -> Bool {
+  boxes = tab.bounding_boxes(css(".day-clock, .stage, .timeline, .remark, .controls"))
+  boxes.all(box => box.x >= 0.0 and (box.x + box.width).round() <= width)
+    and boxes.all(box => box.y >= 0.0 and (box.y + box.height).round() <= height)
+    and boxes.all(box => boxes.count(other => other.overlaps(box)) == 1)
 }
 
 test "random clicks and reloads never break the page" {
