@@ -14,8 +14,8 @@
   --shoe: #cf2f2a;
 }
 
-/* The courtyard grows with the window's height, and so does everything beside it. */
-html { font-size: clamp(87.5%, 2.2vh, 140%); }
+/* The courtyard grows with the window's height, and so does everything beside it, if there's room. */
+html { font-size: clamp(87.5%, min(2.2vh, 4.4vw), 140%); }
 body, main { background: var(--cream); color: var(--ink); }
 h1, h2, h3 { font-family: var(--font-heading); font-weight: 700; letter-spacing: 0; }
 

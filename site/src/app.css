@@ -33,5 +33,7 @@ main { display: grid; grid-template-columns: minmax(0, 1fr) 24rem; height: 100dv
 /* On an upright screen, the courtyard goes between the parts of the panel. */
 @media (orientation: portrait) {
   main { display: flex; flex-direction: column; height: auto; min-height: 100dvh; }
-  .stage { order: 1; height: min(85vw, 56dvh); }
+
+  /* The clock, the advice and the buttons need 26rem between them. */
+  .stage { order: 1; height: clamp(10rem, 100dvh - 26rem, 85vw); }
 }

@@ -21,7 +21,7 @@ h1 span { color: var(--shoe); }
 .patience { color: var(--faint-ink); }
 
 /* Where the page may have to scroll, the buttons stay in reach and the form comes last. */
-@media (orientation: portrait), (max-height: 34rem) {
+@media (orientation: portrait), (max-height: 38.5rem) {
   header { gap: 0.1rem; }
   h1 { font-size: 1.3rem; }
   .guidance { order: 2; gap: 0.4rem; }
