@@ -44,3 +44,11 @@ test "a damaged record starts the player on the first day" {
   tab.reload()
   expect text(tab, ".form h2") == "Application to keep a goat"
 }
+
+test "an impossible result in the record doesn't break the calendar, or hide a real win" {
+  tab = open_game()
+  impossible = `[0,{"stars":9223372036854775807,"finished_at":900}]`
+  tab.store(:local, "record", `{"bests":[` + impossible + `,[1,{"stars":2,"finished_at":900}]]}`)
+  tab.click("Days")
+  expect text(tab, ".tally") == "You have 1 of 15 permits, and 2 of 45 stars."
+}
