@@ -1,5 +1,7 @@
+import json
 import test_tabs { css }
 import ../playing { open_game, play_day, start_game, text }
+import ../rules/record { Record }
 
 with test_tabs
 
@@ -51,4 +53,30 @@ test "an impossible result in the record doesn't break the calendar, or hide a r
   tab.store(:local, "record", `{"bests":[` + impossible + `,[1,{"stars":2,"finished_at":900}]]}`)
   tab.click("Days")
   expect text(tab, ".tally") == "You have 1 of 15 permits, and 2 of 45 stars."
+}
+
+// These reach a little past what the game saves. A later version might have more days.
+type OddDay = Int where -2 <= it <= 20
+type OddStars = Int where -1 <= it <= 5
+type OddTime = Int where -300 <= it < 1800
+
+test "whatever is saved, the calendar shows and counts just the possible wins on its own days" (
+  results: List<(OddDay, OddStars, OddTime)>,
+) {
+  set_time_limit(120s)
+  bests = Map.of(results, ((day, stars, finished_at)) => (Int(day), Best { stars, finished_at }))
+  tab = open_game()
+  tab.store(:local, "record", json.encode(Record { bests }))
+  tab.click("Days")
+
+  var permits = 0, total = 0
+  for day, best in bests {
+    if day is not 0..=14 or best.stars is not 1..=3 or best.finished_at < 0 { continue }
+    expect tab.count(css(".day-{day} .earned")) == best.stars
+    permits += 1
+    total += best.stars
+  }
+
+  expect text(tab, ".tally") == "You have {permits} of 15 permits, and {total} of 45 stars."
+  expect tab.count(css(".day .earned")) == total and tab.count(css(".result small")) == permits
 }
