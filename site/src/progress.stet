@@ -2,7 +2,7 @@
 import storage
 import ./rules/record { Best, Record }
 
-live saved = storage.slot("record", Record {})
+live saved = storage.slot("record", Record {}, from_text: Record.parse)
 
 pub live current = @saved.value
 

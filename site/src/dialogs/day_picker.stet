@@ -9,7 +9,8 @@ import ../rules/score { Merit }
 import ../star { Star }
 
 pub view DayPicker() {
-  live bests = progress.current.bests
+  // The record may also have days that this calendar hasn't.
+  live bests = progress.current.bests.filter((number, _) => 0 <= number < days.size)
   live star_count = @bests.values().sum(best => best.stars)
 
   <Dialog class="day-picker" aria-label="Choose a day" on.close={commands.close_overlay()}>

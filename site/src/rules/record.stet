@@ -1,5 +1,6 @@
 // The player's best result on each day that they've won.
 import json { Json }
+import ./score { Merit }
 
 // The most stars and the earliest finish, which may be from different tries.
 pub data Best { stars: Int, finished_at: Int }
@@ -7,6 +8,14 @@ pub Best is Json
 
 pub data Record { bests: Map<Int, Best> = Map() }
 pub Record is Json
+
+// Saved text may have been edited. A result that no win could give is left out, and the rest are
+// kept.
+pub fn Record.parse(text: Str) -> Record? {
+  var record = try json.try_decode<Record>(text)
+  record.bests.retain((_, best) => 1 <= best.stars <= Merit.all.size and best.finished_at >= 0)
+  record
+}
 
 pub fn Record.add_win(edit self, day: Int, win: Best) {
   claim @bests.get(day) is some(best) and is_as_good(best, win)
