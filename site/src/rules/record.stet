@@ -66,3 +66,10 @@ test "the best stars and the best time are kept separately" {
   record.add_win(4, Best { stars: 1, finished_at: 800 })
   expect record.bests.get(4) == Best { stars: 2, finished_at: 800 }
 }
+
+test "a saved result is read only if a win could have given it" {
+  (stars, finished_at, is_kept) =
+    each((0, 0, false), (1, 0, true), (3, 900, true), (4, 900, false), (2, -1, false))
+  saved = Record { bests: Map.of([7], day => (day, Best { stars, finished_at })) }
+  expect Record.parse(json.encode(saved)) == if is_kept { saved } else { Record {} }
+}
