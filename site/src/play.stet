@@ -2,8 +2,6 @@
 import ./progress
 import ./rules/calendar { days }
 import ./rules/planner { quickest }
-import ./rules/record { Best }
-import ./rules/score { stars }
 import ./rules/visit { Visit }
 import ./sound
 import ./speaker { Speaker }
@@ -95,9 +93,7 @@ fn play_out_day() {
     last_frame = frame
   }
 
-  if @visit.is_won() and not @is_watching {
-    progress.save_win(@day_number, Best { stars: stars(@visit, @par), finished_at: @visit.now })
-  }
+  if @visit.is_won() and not @is_watching { progress.save_win(@day_number, @visit, @par) }
 
   @phase = :over
 }

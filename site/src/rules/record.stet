@@ -1,6 +1,7 @@
 // The player's best result on each day that they've won.
 import json { Json }
 import ./score { Merit }
+import ./visit { Visit }
 
 // The most stars and the earliest finish, which may be from different tries.
 pub data Best { stars: Int, finished_at: Int }
@@ -17,7 +18,26 @@ pub fn Record.parse(text: Str) -> Record? {
   record
 }
 
-pub fn Record.add_win(edit self, day: Int, win: Best) {
+pub fn Record.add_visit(edit self, day: Int, visit: Visit, par: Int) {
+  claim if not visit.is_won() { identical(self, old self) }
+
+  // A win is entered with its own stars and time, except where an earlier one did better.
+  spec earned = Best { stars: score.stars(visit, par), finished_at: visit.now }
+  spec earlier = (old @bests).get(day) else earned
+  claim if visit.is_won() {
+    @bests.get(day) is some(best)
+      and best.stars == max(earned.stars, earlier.stars)
+      and best.finished_at == min(earned.finished_at, earlier.finished_at)
+  }
+
+  claim every other: Int { other == day or @bests.get(other) == (old @bests).get(other) }
+
+  if visit.is_won() {
+    @add_win(day, Best { stars: score.stars(visit, par), finished_at: visit.now })
+  }
+}
+
+fn Record.add_win(edit self, day: Int, win: Best) {
   claim @bests.get(day) is some(best) and is_as_good(best, win)
 
   // Playing again never costs a star or a time.

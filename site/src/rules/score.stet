@@ -29,7 +29,18 @@ pub fn earns(visit: Visit, merit: Merit, par: Int) -> Bool {
   }
 }
 
-pub fn stars(visit: Visit, par: Int) -> Int { Merit.all.count(merit => earns(visit, merit, par)) }
+pub fn stars(visit: Visit, par: Int) -> Int {
+  claim result
+    == if visit.is_won() {
+      1
+        + (if losses(visit) == 0 { 1 } else { 0 })
+        + (if visit.now - par < 4 * minute { 1 } else { 0 })
+    } else {
+      0
+    }
+
+  Merit.all.count(merit => earns(visit, merit, par))
+}
 
 // A place that the player gave up on purpose isn't counted.
 pub fn places_lost(visit: Visit) -> Int {
