@@ -13,15 +13,17 @@ fn saved_bests(tab: BrowserTab) -> List<Text> {
     .map((day, best) => "day {day}: {best.stars} stars, {time_of_day(best.finished_at)}")
 }
 
-test "a win is saved under its own day" {
+test "a win is saved under its own day, and offers the next one unless it's the last" {
   set_time_limit(180s)
-  plan = quickest(days[1].office()) else panic("there's no plan")
+  (day, has_next) = each((1, true), (14, false))
+  plan = quickest(days[day].office()) else panic("there's no plan")
   tab = open_game()
   tab.click("Days")
-  tab.click(css(".day-1"))
+  tab.click(css(".day-{day}"))
   tab.click("Start strolling")
   play_day(tab, plan.waits.map(wait => wait.from / minute).sorted())
-  expect saved_bests(tab) == ["day 1: 3 stars, {time_of_day(plan.ends_at())}"]
+  expect saved_bests(tab) == ["day {day}: 3 stars, {time_of_day(plan.ends_at())}"]
+  expect tab.is_visible("Next day") == has_next
 }
 
 test "a day that's lost saves nothing" {
@@ -63,4 +65,12 @@ test "a win is still reported when it can't be saved" {
   tab.set_storage_full(true)
   play_day(tab, perfect_monday)
   expect text(tab, ".certificate h2") == "Permit granted" and saved_bests(tab).is_empty()
+}
+
+test "a win keeps one that another tab saved while this one was frozen" {
+  set_time_limit(180s)
+  tab = start_game()
+  tab.store(:local, "record", `{"bests":[[5,{"stars":2,"finished_at":1500}]]}`, is_heard: false)
+  play_day(tab, perfect_monday)
+  expect saved_bests(tab) == ["day 5: 2 stars, 2:00", "day 0: 3 stars, 12:32"]
 }
