@@ -1,4 +1,4 @@
-// The device that plays notes. It's a port, so that a test can listen to it or break it.
+// The device that plays notes. It's a port, so that a test can listen to it.
 import browser
 
 // Times are in seconds. The pitch slides to `bend` times what it began at.

@@ -21,7 +21,7 @@ pub type Line {
   pub readonly spent: Int = 0,
   pub readonly next_ticket: Int = 0,
 }
-  // Nobody is ever ahead of someone who came earlier.
+  // Nobody is ever ahead of someone who joined earlier.
   claim every later in 0..@places.size {
     every earlier in 0..later { @places[earlier].ticket < @places[later].ticket }
   }

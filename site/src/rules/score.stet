@@ -30,14 +30,9 @@ pub fn earns(visit: Visit, merit: Merit, par: Int) -> Bool {
 }
 
 pub fn stars(visit: Visit, par: Int) -> Int {
-  claim result
-    == if visit.is_won() {
-      1
-        + (if losses(visit) == 0 { 1 } else { 0 })
-        + (if visit.now - par < 4 * minute { 1 } else { 0 })
-    } else {
-      0
-    }
+  spec for_tidiness = if losses(visit) == 0 { 1 } else { 0 }
+  spec for_speed = if visit.now - par < 4 * minute { 1 } else { 0 }
+  claim result == if visit.is_won() { 1 + for_tidiness + for_speed } else { 0 }
 
   Merit.all.count(merit => earns(visit, merit, par))
 }
