@@ -30,27 +30,32 @@ P pauses, H hurries, R restarts, M mutes, D chooses a day, and ? explains.
 - **It's ignored in just two cases,** if there's a shoe to leave or reclaim. One is at a window whose stamp you have. The other is during a call there, exactly when walking on would earn the stamp on this pass.
 - Nothing changes once the day is over.
 - No star is earned without all five stamps. A win earns one, a second exactly when no turn was missed or refused, and a third exactly when it's less than four minutes behind the time to beat.
-- Adding a win to your record keeps the better of each result, and changes no other day.
+- Adding a visit to your record does nothing unless it's a win. Then the day gets that visit's stars and time, or the earlier ones where they're better, and no other day changes.
 
-The proofs stop at the edge of site/src/rules, so they don't cover how the page calls the rules or shows them. Nor do they say that a call ends, or never panics.
+The proofs stop at the edge of site/src/rules, so they don't cover how the page calls the rules or shows them. Nor do they say that a call ends, or never panics. Beyond the rules, the compiler checks just that the loop which moves the clock and saves a win plays no sound, so that a broken speaker can't stop it.
 
 **Only tested:**
 
 - That each neighbor joins once, who's in line at opening, and the details of the log that feeds the news and the chart. Random play on the real days is compared with a plain second version of the game, which works out each press for itself, and the turns' times are compared with plain arithmetic.
-- That every day can be won with an hour to spare, by drops that the estimates approve of. The regular's time comes from a planner that tries one drop on each pass, so it may not be the best possible. With one shoe, that planner wins no day.
+- That every day can be won with an hour to spare, by drops that the estimates approve of. The regular's time comes from a planner that tries one drop on each pass, so it may not be the best possible. On the second Wednesday, better timing beats it by an hour. With one shoe, that planner wins no day.
 - That folders, parcels and naps take as long as the help says.
 - That a turn which the advice calls good timing is never missed, and one that it rules out is never met. The shoes' cards and the button's "Nearly there" are held to their word in the same way.
-- Everything on the page: what's drawn and said, the clock's pace, the keys, counting the stars, and saving, from one tab or two.
+- Everything on the page: what's drawn and said, the clock's pace, the keys, when a sound plays, and that the first day's advice and the buttons are in sight at sizes from 320 by 568 to 1280 by 1024.
+- Saving, from one tab or two. Watching a regular saves nothing. A saved result with impossible stars or a time before opening is left out, and the others are kept.
 
-**Not checked:** how the sounds sound, and the pause when the window loses the focus. The pause when the tab is hidden is tested.
+**Only tried by hand,** in Chromium: the pause when the window loses the focus, and that the day goes on when the browser's audio fails. The pause when the tab is hidden is tested.
+
+**Not checked:** how the sounds sound.
 
 ## Choices that the brief left open
 
 - Arriving means crossing the mat, and needs no press.
 - A shoe whose turn you missed stays by its window until you press there to fetch it.
 - A press is ignored in two cases where it could only hurt: at a window whose stamp you have, and while a clerk is calling you, your stamps are in order and you'll reach the mat in time. The button says so. Any other shoe can be taken out, whether it's called too early to be met or is about to be called.
+- A neighbor who finds six places in a line waits out of sight for room. You can always join, and so may get ahead of one who came before you.
 - Taking a shoe out of line gives up the place, but doesn't cost the star for losing none.
 - Outside a dialog, Space is always the game's button. Enter works the button that has the focus.
+- Restarting or choosing a day, even the same one, drops the day in progress without asking.
 - Leaving the tab or the window pauses the day.
 
 ## The code
@@ -59,6 +64,7 @@ The proofs stop at the edge of site/src/rules, so they don't cover how the page 
 |-|-|
 | rules/ | The game, with no vars or views. Start at visit.stet. The days are in calendar.stet, and the plain version is in plain_game.tests. |
 | play.stet, commands.stet, progress.stet | The state, the frame loop and saving |
+| sound.stet, speaker.stet | The tunes, and the device that plays them |
 | scene/ | The courtyard |
 | panel/, dialogs/ | Everything round it |
 
