@@ -2,7 +2,7 @@
 //
 // There, clerks wait for 45 minutes, and the office closes at 4:00. Health needs Tax and Records,
 // and Notary needs Photo and Tax. The player reaches the five mats at :08, :20, :32, :44 and :56.
-import test_tabs { BrowserTab, css, open_tab, wait }
+import test_tabs { BrowserTab, becomes_true, css, open_tab, wait }
 
 // A test that makes a sound has to move to Chromium, which is slower, so this mutes the page.
 pub fn open_game() -> BrowserTab {
@@ -22,6 +22,11 @@ pub fn text(tab: BrowserTab, selector: Str) -> Text { tab.texts(css(selector)).j
 
 // Three of the office's minutes pass in each second.
 pub fn stroll_for(minutes: Int) { wait(1s * minutes / 3) }
+
+// Strolls until the clock shows a time such as "9:30".
+pub fn stroll_to(tab: BrowserTab, time: Str) {
+  expect becomes_true(3m, () => text(tab, "[role=timer]") == time)
+}
 
 // Presses at each of these minutes after opening, and hurries on to the report.
 pub fn play_day(tab: BrowserTab, presses: [Int]) {

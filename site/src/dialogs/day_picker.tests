@@ -1,6 +1,6 @@
 import json
-import test_tabs { css }
-import ../playing { open_game, play_day, start_game, text }
+import test_tabs { css, wait }
+import ../playing { open_game, play_day, start_game, stroll_to, text }
 import ../rules/record { Record }
 
 with test_tabs
@@ -31,6 +31,25 @@ test "any day can be chosen, and one without chalk gives no estimates" {
   expect text(tab, ".slate") == "? | ? | ? | ? | ?" and tab.count(css(".timeline")) == 0
   expect text(tab, ".shoes small") == "waiting | ready to leave"
   expect 0 < tab.count(css(".close-up .folder")) == tab.count(css(".queue.desk-photo .folder"))
+}
+
+test "choosing today, by key or by click, leaves the day paused as it stood" {
+  set_time_limit(120s)
+  tab = start_game()
+  stroll_to(tab, "9:05")
+  tab.press("space")
+  stroll_to(tab, "9:30")
+  tab.press("d")
+  if each(true, false) { tab.press("space") } else { tab.click(css(".day-0")) }
+  expect tab.count(css("dialog")) == 0 and text(tab, "[role=timer]") == "9:30"
+  expect text(tab, ".shoes b") == "At Photo | On your foot"
+
+  tab.click("Carry on")
+  stroll_to(tab, "10:07")
+  expect tab.count(css(".box .inked")) == 0
+  stroll_to(tab, "10:08")
+  wait(200ms)
+  expect text(tab, ".news") == "Thunk! Photo stamped your form."
 }
 
 test "a drowsy clerk's pace is posted" {
