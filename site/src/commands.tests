@@ -1,5 +1,6 @@
-import test_tabs { css, wait }
-import ./playing { open_game, start_game, stroll_for, text }
+import random
+import test_tabs { BrowserTab, css, wait }
+import ./playing { open_game, start_day, start_game, stroll_for, text }
 
 with test_tabs
 
@@ -94,4 +95,48 @@ test "the help pauses the day, and keeps its keys to itself" {
   wait(10s)
   tab.click("Got it")
   expect text(tab, "[role=timer]") == "9:00" and tab.is_visible("Carry on")
+}
+
+// Each way to look at Days or the help, named for how the player gets back to today.
+type Look = space | enter | tile | close | escape | got_it | escape_from_help
+
+fn take_a_look(tab: BrowserTab, look: Look, day: Int) {
+  tab.press(if look is :got_it | :escape_from_help { "?" } else { "d" })
+  wait(2s)
+  match look {
+    :space => tab.press("space")
+    :enter => tab.press("enter")
+    :tile => tab.click(css(".day-{day}"))
+    :close => tab.click("Close")
+    :got_it => tab.click("Got it")
+    :escape | :escape_from_help => tab.press("escape")
+  }
+}
+
+// All the words on the page, and how many there are of each thing that's only drawn.
+fn picture(tab: BrowserTab) -> (Text, List<Int>) {
+  drawn = [".place", ".folder", ".sneaker", ".set-aside", ".inked", "[aria-pressed=true]"]
+  (tab.screen(), drawn.map(selector => tab.count(css(selector))))
+}
+
+test "a look at Days or the help does just what a pause does, however it ends" {
+  set_time_limit(180s)
+
+  // These are one of each weekday, from all three weeks.
+  day = each(0, 3, 6, 9, 12)
+  var rng = random.new(day), looks = Look.all.map(look => look)
+  rng.shuffle(edit looks)
+
+  (looker, pauser) = (start_day(day), start_day(day, browser: "other"))
+  for look in looks {
+    stroll_for(rng.below(45))
+    for tab in [looker, pauser] { tab.press("space") }
+    pauser.press("p")
+    take_a_look(looker, look, day)
+    expect picture(looker) == picture(pauser)
+    for tab in [looker, pauser] { tab.click("Carry on") }
+  }
+
+  stroll_for(15)
+  expect picture(looker) == picture(pauser)
 }

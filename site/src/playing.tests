@@ -5,8 +5,8 @@
 import test_tabs { BrowserTab, becomes_true, css, open_tab, wait }
 
 // A test that makes a sound has to move to Chromium, which is slower, so this mutes the page.
-pub fn open_game() -> BrowserTab {
-  tab = open_tab("/")
+pub fn open_game(browser: Str = "tab") -> BrowserTab {
+  tab = open_tab("/", browser: browser)
   tab.set_frame_rate(5)
   tab.press("m")
   tab
@@ -14,6 +14,15 @@ pub fn open_game() -> BrowserTab {
 
 pub fn start_game() -> BrowserTab {
   tab = open_game()
+  tab.click("Start strolling")
+  tab
+}
+
+// Opens a day, which is numbered from 0, and starts strolling.
+pub fn start_day(number: Int, browser: Str = "tab") -> BrowserTab {
+  tab = open_game(browser: browser)
+  tab.click("Days")
+  tab.click(css(".day-{number}"))
   tab.click("Start strolling")
   tab
 }
