@@ -40,7 +40,8 @@ The proofs stop at the edge of site/src/rules, so they don't cover how the page 
 - That every day can be won with an hour to spare, by drops that the estimates approve of. The regular's time comes from a planner that tries one drop on each pass, so it may not be the best possible. On the second Wednesday, better timing beats it by an hour. With one shoe, that planner wins no day.
 - That folders, parcels and naps take as long as the help says.
 - That a turn which the advice calls good timing is never missed, and one that it rules out is never met. The shoes' cards and the button's "Nearly there" are held to their word in the same way.
-- Everything on the page: what's drawn and said, the clock's pace, the keys, when a sound plays, and that the first day's advice and the buttons are in sight at sizes from 320 by 568 to 1280 by 1024.
+- That looking at Days or the help, and going back to a day that you have under way, never changes the clock, a line, a shoe or a stamp. Random play with such looks is compared with the same play with pauses.
+- Everything else on the page: what's drawn and said, the clock's pace, the keys, when a sound plays, and that the first day's advice and the buttons are in sight at sizes from 320 by 568 to 1280 by 1024.
 - Saving, from one tab or two. Watching a regular saves nothing. A saved result with impossible stars or a time before opening is left out, and the others are kept.
 
 **Only tried by hand,** in Chromium: the pause when the window loses the focus, and that the day goes on when the browser's audio fails. The pause when the tab is hidden is tested.
@@ -55,7 +56,8 @@ The proofs stop at the edge of site/src/rules, so they don't cover how the page 
 - A neighbor who finds six places in a line waits out of sight for room. You can always join, and so may get ahead of one who came before you.
 - Taking a shoe out of line gives up the place, but doesn't cost the star for losing none.
 - Outside a dialog, Space is always the game's button. Enter works the button that has the focus.
-- Restarting or choosing a day, even the same one, drops the day in progress without asking.
+- R, Restart and choosing a different day drop the day in progress at once, without asking.
+- Choosing today in Days leaves your own day paused as it stood. Once it's over, or while you watch a regular, that starts it afresh.
 - Leaving the tab or the window pauses the day.
 
 ## The code

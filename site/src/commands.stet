@@ -41,6 +41,7 @@ pub fn close_overlay() { @overlay = none }
 
 pub fn go_to_day(number: Int) {
   close_overlay()
+  if number == play.day_number and play.is_own_day_under_way { return }
   play.open_day(number)
 }
 

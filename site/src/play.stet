@@ -30,6 +30,7 @@ pub var tick_share = 0.0
 var announced = 0
 
 pub live day = days[@day_number]
+pub live is_own_day_under_way = not @is_watching and @phase is :strolling | :paused
 
 live plan = quickest(@day.office()) else panic("calendar.tests checks that each day has a plan")
 pub live par = @plan.ends_at()

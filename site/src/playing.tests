@@ -37,6 +37,12 @@ pub fn stroll_to(tab: BrowserTab, time: Str) {
   expect becomes_true(3m, () => text(tab, "[role=timer]") == time)
 }
 
+// Hurries on to the moment that the day ends, before the report has opened.
+pub fn run_out_day(tab: BrowserTab) {
+  tab.click("Hurry")
+  expect becomes_true(1m, () => text(tab, ".big") == "See how it went")
+}
+
 // Presses at each of these minutes after opening, and hurries on to the report.
 pub fn play_day(tab: BrowserTab, presses: [Int]) {
   var now = 0

@@ -1,6 +1,6 @@
 import json
 import test_tabs { css, wait }
-import ../playing { open_game, play_day, start_game, stroll_to, text }
+import ../playing { open_game, play_day, run_out_day, start_game, stroll_to, text }
 import ../rules/record { Record }
 
 with test_tabs
@@ -50,6 +50,30 @@ test "choosing today, by key or by click, leaves the day paused as it stood" {
   stroll_to(tab, "10:08")
   wait(200ms)
   expect text(tab, ".news") == "Thunk! Photo stamped your form."
+}
+
+test "choosing today starts it afresh once it's over" {
+  set_time_limit(120s)
+  tab = start_game()
+  run_out_day(tab)
+  wait(2s)
+  tab.press("escape")
+  tab.press("d")
+  tab.click(css(".day-0"))
+  expect text(tab, "[role=timer]") == "9:00" and text(tab, ".big") == "Start strolling"
+}
+
+test "choosing today while watching a regular starts the player's own try" {
+  set_time_limit(120s)
+  tab = start_game()
+  play_day(tab, [])
+  tab.click("Watch a regular")
+  stroll_to(tab, "9:30")
+  tab.press("d")
+  tab.click(css(".day-0"))
+  expect text(tab, "[role=timer]") == "9:00" and tab.count(css(".walker .sneaker")) == 2
+  tab.click("Start strolling")
+  expect text(tab, ".big") == "Leave a shoe at Photo"
 }
 
 test "a drowsy clerk's pace is posted" {
