@@ -1,5 +1,5 @@
 import test_tabs { css }
-import ../playing { start_game, stroll_for, text }
+import ../playing { start_day, start_game, stroll_for, stroll_to, text }
 
 with test_tabs
 
@@ -29,6 +29,52 @@ test "the advice warns of a badly timed turn, and of missing stamps" {
   stroll_for(89)
   expect text(tab, ".remark")
     == "You’ll probably miss this turn. | You’ll need Tax and Records by then."
+}
+
+test "with no shoe to leave, the advice only says so" {
+  set_time_limit(120s)
+  tab = start_game()
+  for time in ["9:05", "9:41"] {
+    stroll_to(tab, time)
+    tab.press("space")
+  }
+
+  stroll_to(tab, "9:58")
+  expect text(tab, ".big") == "No shoes left" and text(tab, ".advice h2") == "Passing Notary"
+  expect text(tab, ".remark") == "You have no shoe to leave here."
+  expect tab.count(css(".timeline")) == 0
+  stroll_to(tab, "10:09")
+  expect text(tab, ".advice h2") == "Passing Photo"
+  expect text(tab, ".remark") == "You have this stamp. Enjoy the stroll."
+}
+
+test "with no shoe to leave and no chalk, the advice only says so, even in a pause" {
+  set_time_limit(120s)
+  tab = start_day(4)
+  for time in ["9:05", "9:17"] {
+    stroll_to(tab, time)
+    tab.press("space")
+  }
+
+  expect tab.count(css(".close-up")) == 1
+  stroll_to(tab, "9:29")
+  tab.press("p")
+  expect text(tab, ".advice h2, .remark") == "Passing Health | You have no shoe to leave here."
+  expect tab.count(css(".close-up")) == 0
+}
+
+test "a shoe that's set aside has to be fetched before it can rejoin" {
+  set_time_limit(120s)
+  tab = start_game()
+  stroll_to(tab, "9:53")
+  tab.press("space")
+  stroll_to(tab, "11:57")
+  expect text(tab, ".big") == "Fetch your shoe"
+  expect text(tab, ".advice h2") == "If you fetch and rejoin at Notary"
+  rest = tab.texts(css(".pass, .remark"))
+  tab.press("space")
+  expect text(tab, ".advice h2") == "If you join the line at Notary"
+  expect tab.texts(css(".pass, .remark")) == rest and rest.size == 5
 }
 
 test "the slate counts down to your turn, whoever joins behind you" {
