@@ -5,6 +5,8 @@ import ./rules/forecast { Ahead, Forecast, forecast }
 import ./rules/line { Foot }
 import ./rules/visit { Entry, Visit }
 
+part honest_heading
+
 // What a press would do now, or why it would do nothing.
 pub fn move_label(visit: Visit) -> Text {
   title = nearest(visit.now).title
@@ -47,6 +49,13 @@ pub fn box_label(visit: Visit, desk: Desk) -> Text {
   if visit.has_stamp(desk) { return "{desk.title}: stamped" }
   if visit.has_papers_for(desk) { return "{desk.title}: ready to stamp" }
   "{desk.title}: needs {titles(missing_stamps(visit, desk))}"
+}
+
+// The advice's heading, up to the nearest window's name.
+pub fn advice_heading(visit: Visit) -> Str {
+  desk = nearest(visit.now)
+  if visit.has_stamp(desk) { return "Passing" }
+  if visit.shoe_at(:in_line(desk)) is none { "If you join the line at" } else { "Your place at" }
 }
 
 pub fn timing_advice(outlook: Forecast) -> Text {

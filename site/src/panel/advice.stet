@@ -5,7 +5,7 @@ import ../rules/clock { hour, length, minute, time_of_day }
 import ../rules/forecast { Ahead, Forecast, Odds, forecast, those_ahead }
 import ../rules/visit { Visit }
 import ../scene/props { Belongings, Sneaker }
-import ../wording { stamp_advice, timing_advice }
+import ../wording { advice_heading, stamp_advice, timing_advice }
 
 type Tone = good | wary | bad | plain
 
@@ -19,16 +19,7 @@ pub view Advice(visit: Visit, has_chalk: Bool) {
   live desk = nearest(visit.now)
 
   <section class="advice desk-{@desk.name}">
-    <h2>
-      if visit.has_stamp(@desk) {
-        "Passing "
-      } else if visit.shoe_at(:in_line(@desk)) is none {
-        "If you join the line at "
-      } else {
-        "Your place at "
-      }
-      <b>{@desk.title}</b>
-    </h2>
+    <h2>"{advice_heading(visit)} "<b>{@desk.title}</b></h2>
     if visit.has_stamp(@desk) {
       <Remark tone={:good} words="You have this stamp. Enjoy the stroll."/>
       return
