@@ -31,8 +31,9 @@ P pauses, H hurries, R restarts, M mutes, D chooses a day, and ? explains.
 - Nothing changes once the day is over.
 - No star is earned without all five stamps. A win earns one, a second exactly when no turn was missed or refused, and a third exactly when it's less than four minutes behind the time to beat.
 - Adding a visit to your record does nothing unless it's a win. Then the day gets that visit's stars and time, or the earlier ones where they're better, and no other day changes.
+- **The advice says "If you join the line" exactly when** one press while strolling would leave a shoe in that line, and "If you fetch and rejoin" when it would take two. It says "Your place" when a shoe is in the line already, and otherwise "Passing".
 
-The proofs stop at the edge of site/src/rules, so they don't cover how the page calls the rules or shows them. Nor do they say that a call ends, or never panics. Beyond the rules, the compiler checks just that the loop which moves the clock and saves a win plays no sound, so that a broken speaker can't stop it.
+The proofs cover site/src/rules and the choice of that heading, and not how the page calls them or shows them. Nor do they say that a call ends, or never panics. Beyond that, the compiler checks just that the loop which moves the clock and saves a win plays no sound, so that a broken speaker can't stop it.
 
 **Only tested:**
 
@@ -58,6 +59,7 @@ The proofs stop at the edge of site/src/rules, so they don't cover how the page 
 - Outside a dialog, Space is always the game's button. Enter works the button that has the focus.
 - R, Restart and choosing a different day drop the day in progress at once, without asking.
 - Choosing today in Days leaves your own day paused as it stood. Once it's over, or while you watch a regular, that starts it afresh.
+- While you watch a regular, the advice and the shoes' cards are what the regular would read, and it's the regular who presses.
 - Leaving the tab or the window pauses the day.
 
 ## The code
@@ -66,6 +68,7 @@ The proofs stop at the edge of site/src/rules, so they don't cover how the page 
 |-|-|
 | rules/ | The game, with no vars or views. Start at visit.stet. The days are in calendar.stet, and the plain version is in plain_game.tests. |
 | play.stet, commands.stet, progress.stet | The state, the frame loop and saving |
+| wording.stet, honest_heading.stet | What the page says about a visit, and the proof of the advice's heading |
 | sound.stet, speaker.stet | The tunes, and the device that plays them |
 | scene/ | The courtyard |
 | panel/, dialogs/ | Everything round it |

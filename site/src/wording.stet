@@ -53,9 +53,12 @@ pub fn box_label(visit: Visit, desk: Desk) -> Text {
 
 // The advice's heading, up to the nearest window's name.
 pub fn advice_heading(visit: Visit) -> Str {
-  desk = nearest(visit.now)
-  if visit.has_stamp(desk) { return "Passing" }
-  if visit.shoe_at(:in_line(desk)) is none { "If you join the line at" } else { "Your place at" }
+  match visit.move() {
+    :drop(_) => "If you join the line at"
+    :reclaim(foot) if visit.spot(foot) is :set_aside(_) => "If you fetch and rejoin at"
+    :reclaim(_) | :keep_walking => "Your place at"
+    :already_stamped | :barefoot => "Passing"
+  }
 }
 
 pub fn timing_advice(outlook: Forecast) -> Text {

@@ -24,6 +24,10 @@ pub view Advice(visit: Visit, has_chalk: Bool) {
       <Remark tone={:good} words="You have this stamp. Enjoy the stroll."/>
       return
     }
+    if visit.move() == :barefoot {
+      <Remark tone={:plain} words="You have no shoe to leave here."/>
+      return
+    }
     if has_chalk {
       outlook = forecast(visit, @desk)
       <Timeline visit={visit} desk={@desk} outlook={outlook}/>
