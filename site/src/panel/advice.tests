@@ -77,6 +77,17 @@ test "a shoe that's set aside has to be fetched before it can rejoin" {
   expect tab.texts(css(".pass, .remark")) == rest and rest.size == 5
 }
 
+test "on the mat, the timeline's first mark says now" {
+  set_time_limit(120s)
+  tab = start_game()
+  stroll_to(tab, "9:05")
+  tab.press("space")
+  stroll_to(tab, "9:52")
+  expect text(tab, ".pass") == "here at 9:56 | here at 10:56 | here at 11:56"
+  stroll_to(tab, "9:58")
+  expect text(tab, ".pass") == "here now | here at 10:56 | here at 11:56"
+}
+
 test "the slate counts down to your turn, whoever joins behind you" {
   tab = start_game()
   tab.click("Leave a shoe at Photo")
