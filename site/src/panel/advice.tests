@@ -1,5 +1,6 @@
 import test_tabs { css }
 import ../playing { start_day, start_game, stroll_for, stroll_to, text }
+import ../rules/clock { minute, time_of_day }
 
 with test_tabs
 
@@ -86,6 +87,23 @@ test "on the mat, the timeline's first mark says now" {
   expect text(tab, ".pass") == "here at 9:56 | here at 10:56 | here at 11:56"
   stroll_to(tab, "9:58")
   expect text(tab, ".pass") == "here now | here at 10:56 | here at 11:56"
+}
+
+// The mats are at minutes 8 to 11 of every twelve, and the first day is seven hours long.
+fn marks_at(now: Int) -> List<Text> {
+  mat = now / 12 * 12 + 8
+  [mat, mat + 60, mat + 120]
+    .filter(at => at < 7 * 60)
+    .map(at => if at <= now { "here now" } else { "here at {time_of_day(at * minute)}" })
+}
+
+test "at every minute of a day, the timeline marks just the passes that aren't over" {
+  set_time_limit(180s)
+  tab = start_game()
+  for now in 0..7 * 60 {
+    stroll_to(tab, time_of_day(now * minute))
+    expect tab.texts(css(".pass")) == marks_at(now)
+  }
 }
 
 test "the slate counts down to your turn, whoever joins behind you" {

@@ -18,6 +18,9 @@ pub data Forecast { start: Start, turn_length: Int, meeting: Int?, odds: Odds }
 
 // For the player's shoe in this line, or else for one that's left there now.
 pub fn forecast(visit: Visit, desk: Desk) -> Forecast {
+  // The advice and the shoes' cards give this time, so it can't be one that has gone by.
+  claim if result.meeting is some(at) { at >= visit.now }
+
   start = turn_start(visit, desk)
   line = visit.line(desk)
   turn_length = visit.office.patience - if line.called() is none { 0 } else { line.spent }
