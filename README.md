@@ -32,6 +32,7 @@ P pauses, H hurries, R restarts, M mutes, D chooses a day, and ? explains.
 - No star is earned without all five stamps. A win earns one, a second exactly when no turn was missed or refused, and a third exactly when it's less than four minutes behind the time to beat.
 - Adding a visit to your record does nothing unless it's a win. Then the day gets that visit's stars and time, or the earlier ones where they're better, and no other day changes.
 - **The advice says "If you join the line" exactly when** one press while strolling would leave a shoe in that line, and "If you fetch and rejoin" when it would take two. It says "Your place" when a shoe is in the line already, and otherwise "Passing".
+- The time that's forecast for meeting a clerk is never one that has gone by.
 
 The proofs cover site/src/rules and the choice of that heading, and not how the page calls them or shows them. Nor do they say that a call ends, or never panics. Beyond that, the compiler checks just that the loop which moves the clock and saves a win plays no sound, so that a broken speaker can't stop it.
 
@@ -41,6 +42,7 @@ The proofs cover site/src/rules and the choice of that heading, and not how the 
 - That every day can be won with an hour to spare, by drops that the estimates approve of. The regular's time comes from a planner that tries one drop on each pass, so it may not be the best possible. On the second Wednesday, better timing beats it by an hour. With one shoe, that planner wins no day.
 - That folders, parcels and naps take as long as the help says.
 - That a turn which the advice calls good timing is never missed, and one that it rules out is never met. The shoes' cards and the button's "Nearly there" are held to their word in the same way.
+- That the timeline marks your next passes before closing, and says "here now" while you're on the mat.
 - That looking at Days or the help, and going back to a day that you have under way, never changes the clock, a line, a shoe or a stamp. Random play with such looks is compared with the same play with pauses.
 - Everything else on the page: what's drawn and said, the clock's pace, the keys, when a sound plays, and that the first day's advice and the buttons are in sight at sizes from 320 by 568 to 1280 by 1024.
 - Saving, from one tab or two. Watching a regular saves nothing. A saved result with impossible stars or a time before opening is left out, and the others are kept.

@@ -115,7 +115,9 @@ view Timeline(visit: Visit, desk: Desk, outlook: Forecast) {
 view Pass(at: Int, now: Int) {
   <g class="pass" transform="translate({max(0, across(at - now))} 0)">
     <rect y="14" width={across(counter_time)} height="58" rx="3"/>
-    <text x="11" y="69">"here at {time_of_day(at)}"</text>
+    <text x="11" y="69">
+      if at <= now { "here now" } else { "here at {time_of_day(at)}" }
+    </text>
   </g>
 }
 
