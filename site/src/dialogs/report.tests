@@ -1,5 +1,5 @@
 import test_tabs { BrowserTab, css, wait }
-import ../playing { perfect_monday, play_day, start_game, text }
+import ../playing { perfect_monday, play_day, run_out_day, start_game, text }
 
 with test_tabs
 
@@ -58,4 +58,21 @@ test "a regular shows how it's done, and the player gets no credit" {
   tab.click("Start strolling")
   wait(3s)
   expect tab.count(css(".walker .sneaker")) == 2
+}
+
+test "a report that's closed at once stays closed, and the next try's opens by itself" {
+  set_time_limit(180s)
+  tab = start_game()
+  run_out_day(tab)
+  tab.press("space")
+  expect text(tab, "dialog h2") == "Come back tomorrow"
+  tab.press("escape")
+  wait(5s)
+  expect tab.count(css("dialog")) == 0
+
+  tab.click("Restart")
+  tab.click("Start strolling")
+  run_out_day(tab)
+  wait(5s)
+  expect text(tab, "dialog h2") == "Come back tomorrow"
 }
