@@ -76,3 +76,47 @@ test "a report that's closed at once stays closed, and the next try's opens by i
   wait(5s)
   expect text(tab, "dialog h2") == "Come back tomorrow"
 }
+
+// What a player might open, and close again, before the report comes.
+type Glance = nothing | report_by_key | report_by_button | report_by_courtyard | days | help
+
+fn take_a_glance(tab: BrowserTab, glance: Glance) {
+  match glance {
+    :nothing => return
+    :report_by_key => tab.press("space")
+    :report_by_button => tab.click("See how it went")
+    :report_by_courtyard => tab.click(css(".stage"))
+    :days => tab.press("d")
+    :help => tab.press("?")
+  }
+
+  wait(200ms)
+  expect tab.count(css("dialog")) == 1
+  tab.press("escape")
+}
+
+test "the report opens by itself just once, and only if it hasn't been seen" {
+  set_time_limit(180s)
+  (first, second, is_seen) = each<(Glance, Glance, Bool)>(
+    (:nothing, :nothing, false),
+    (:days, :help, false),
+    (:report_by_key, :days, true),
+    (:help, :report_by_button, true),
+    (:report_by_courtyard, :report_by_key, true),
+  )
+
+  tab = start_game()
+  run_out_day(tab)
+  take_a_glance(tab, first)
+  take_a_glance(tab, second)
+  expect tab.count(css("dialog")) == 0
+  wait(5s)
+  expect tab.count(css(".certificate")) == if is_seen { 0 } else { 1 }
+  tab.press("escape")
+
+  for later in Glance.all {
+    take_a_glance(tab, later)
+    wait(5s)
+    expect tab.count(css("dialog")) == 0
+  }
+}
