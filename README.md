@@ -61,6 +61,7 @@ The proofs cover site/src/rules and the choice of that heading, and not how the 
 - Outside a dialog, Space is always the game's button. Enter works the button that has the focus.
 - R, Restart and choosing a different day drop the day in progress at once, without asking.
 - Choosing today in Days leaves your own day paused as it stood. Once it's over, or while you watch a regular, that starts it afresh.
+- The report opens by itself 1.2 seconds after your day ends, unless you've opened it already or another dialog is open. "See how it went" opens it at any time.
 - While you watch a regular, the advice and the shoes' cards are what the regular would read, and it's the regular who presses.
 - Leaving the tab or the window pauses the day.
 

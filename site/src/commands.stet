@@ -10,6 +10,9 @@ pub var overlay: Overlay? = none
 
 live has_report = play.phase == :over and not play.is_watching
 
+// Whether the report has been opened since the day ended.
+var is_report_seen = false
+
 pub const all: List<Command<Order>> = [
   Command { id: Order.press, label: "Leave or reclaim a shoe", keys: "space" },
   Command { id: Order.pause, label: "Pause to plan", keys: "p" },
@@ -35,6 +38,7 @@ pub fn obey(order: Order) {
 fn open(chosen: Overlay) {
   play.pause()
   @overlay = chosen
+  if chosen == :report { @is_report_seen = true }
 }
 
 pub fn close_overlay() { @overlay = none }
@@ -54,6 +58,7 @@ pub fn watch_a_regular() {
 task show_report {
   run while @has_report
 
+  @is_report_seen = false
   await sleep(1200ms)
-  if @overlay is none { open(:report) }
+  if @overlay is none and not @is_report_seen { open(:report) }
 }
