@@ -1,5 +1,5 @@
 import test_tabs { BrowserTab, css, wait }
-import ../playing { perfect_monday, play_day, run_out_day, start_game, text }
+import ../playing { perfect_monday, play_day, run_out_day, start_day, start_game, stroll_to, text }
 
 with test_tabs
 
@@ -58,6 +58,30 @@ test "a regular shows how it's done, and the player gets no credit" {
   tab.click("Start strolling")
   wait(3s)
   expect tab.count(css(".walker .sneaker")) == 2
+}
+
+test "restarting, trying again and watching a regular all keep to the day" {
+  set_time_limit(180s)
+  tab = start_day(2)
+  stroll_to(tab, "9:15")
+  tab.press("r")
+  expect text(tab, ".briefing h2") == "Wednesday, week 1"
+
+  tab.click("Start strolling")
+  play_day(tab, [])
+  tab.click("Try again")
+  expect text(tab, ".briefing h2") == "Wednesday, week 1"
+
+  tab.click("Start strolling")
+  play_day(tab, [])
+  tab.click("Watch a regular")
+  expect text(tab, ".form h2") == "Application to sell lemonade"
+  tab.click("Hurry")
+  wait(40s)
+  expect text(tab, "[role=timer]") == "1:56" and tab.count(css(".box .inked")) == 5
+
+  tab.click("Stop watching, and try it")
+  expect text(tab, ".briefing h2") == "Wednesday, week 1"
 }
 
 test "a report that's closed at once stays closed, and the next try's opens by itself" {
