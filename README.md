@@ -43,6 +43,7 @@ The proofs cover site/src/rules and the choice of that heading, and not how the 
 - That folders, parcels and naps take as long as the help says.
 - That a turn which the advice calls good timing is never missed, and one that it rules out is never met. The shoes' cards and the button's "Nearly there" are held to their word in the same way.
 - That the timeline marks your next passes before closing, and says "here now" while you're on the mat.
+- That the clock never runs behind a dialog, which is checked after every step of every page test.
 - That looking at Days or the help, and going back to a day that you have under way, never changes the clock, a line, a shoe or a stamp. Random play with such looks is compared with the same play with pauses.
 - Everything else on the page: what's drawn and said, the clock's pace, the keys, when a sound plays, and that the first day's advice and the buttons are in sight at sizes from 320 by 568 to 1280 by 1024.
 - Saving, from one tab or two. Watching a regular saves nothing. A saved result with impossible stars or a time before opening is left out, and the others are kept.

@@ -8,6 +8,9 @@ pub type Overlay = days | help | report
 
 pub var overlay: Overlay? = none
 
+// The clock never runs behind a dialog.
+tested claim @overlay is none or play.phase != :strolling
+
 live has_report = play.phase == :over and not play.is_watching
 
 // Whether the report has been opened since the day ended.

@@ -1,6 +1,6 @@
 import random
 import test_tabs { BrowserTab, css, wait }
-import ./playing { open_game, start_day, start_game, stroll_for, text }
+import ./playing { open_game, start_day, start_game, stroll_for, stroll_to, text }
 
 with test_tabs
 
@@ -95,6 +95,15 @@ test "the help pauses the day, and keeps its keys to itself" {
   wait(10s)
   tab.click("Got it")
   expect text(tab, "[role=timer]") == "9:00" and tab.is_visible("Carry on")
+}
+
+test "opening Days stops the clock" {
+  tab = start_game()
+  stroll_to(tab, "9:30")
+  tab.press("d")
+  wait(10s)
+  tab.click("Close")
+  expect text(tab, "[role=timer]") == "9:30" and text(tab, ".big") == "Carry on"
 }
 
 // Each way to look at Days or the help, named for how the player gets back to today.
