@@ -58,7 +58,7 @@ The proofs cover site/src/rules and the choice of that heading, and not how the 
 - A shoe whose turn you missed stays by its window until you press there to fetch it.
 - A press is ignored in two cases where it could only hurt: at a window whose stamp you have, and while a clerk is calling you, your stamps are in order and you'll reach the mat in time. The button says so. Any other shoe can be taken out, whether it's called too early to be met or is about to be called.
 - A neighbor who finds six places in a line waits out of sight for room. You can always join, and so may get ahead of one who came before you.
-- Taking a shoe out of line gives up the place, but doesn't cost the star for losing none.
+- Taking a shoe out of line gives up the place, but doesn't cost the star for losing none, since noticing in time that it's doomed is a skill. The help says so.
 - Outside a dialog, Space is always the game's button. Enter works the button that has the focus.
 - R, Restart and choosing a different day drop the day in progress at once, without asking.
 - Choosing today in Days leaves your own day paused as it stood. Once it's over, or while you watch a regular, that starts it afresh.

@@ -58,6 +58,12 @@ test "R restarts, and ? explains" {
   expect text(tab, "dialog h2") == "How to play"
 }
 
+test "the help says that taking out a doomed shoe keeps the star" {
+  tab = open_game()
+  tab.click("Help")
+  expect tab.has_text(css("dialog p"), "a doomed shoe keeps the star for never losing a place")
+}
+
 test "a pause stops the clock, and carrying on leaves no shoe" {
   tab = start_game()
   wait(2300ms)

@@ -14,7 +14,8 @@ pub view Help() {
     <p>
       "When your shoe reaches the front, the clerk calls for a while. Cross the mat during that "
       "turn, with the stamps that the window needs, and you get its stamp. Otherwise the place "
-      "is lost."
+      "is lost. Taking out a doomed shoe keeps the star for never losing a place, since noticing "
+      "in time is a skill."
     </p>
     <ul class="legend">
       <Sample load={:folders(3)} name="Each folder" time="about 10 min, or what’s posted"/>
