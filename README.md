@@ -16,7 +16,19 @@ Each folder ahead takes about ten minutes. When your shoe reaches the front, the
 
 There are fifteen days, to play in any order. They bring drowsy and brisk clerks, naps, parcels, and Fridays with no estimates. A win earns a star, with one more for losing no place, and one for matching a regular's time. You can watch the regular afterward. Your best results are kept in the browser, but a day in progress isn't.
 
-P pauses, H hurries, R restarts, M mutes, D chooses a day, and ? explains.
+P pauses, H hurries, B goes back, A asks a regular, R restarts, M mutes, D chooses a day, and ? explains.
+
+### Going back, and asking a regular
+
+Neither does anything at the briefing, after a win or while you watch a regular.
+
+**Back** goes to the latest stop before the minute on the clock, even after a lost day. The stops are :00, :12, :24, :36 and :48. The day is paused, with Hurry off, just as it was before any press at that moment, and what came after is forgotten. Going back to 9:00 is a Restart.
+
+**Ask** pauses, and lists the presses with which a regular would finish from here. "Take the next step" strolls on to the first of them and makes it. If a regular couldn't finish, Ask offers the latest earlier stop from which they could, and so does the report of a lost day. Once a day is lost, Ask opens that report.
+
+A regular knows how long everyone will take, but presses only at :05, :17, :29, :41 and :53, so **finer timing may still win** where they couldn't. They leave only shoes that will earn a stamp. They keep a waiting shoe only if it will earn one, and otherwise take it out or fetch it at the first chance. They give the plan that finishes soonest, and then has the fewest presses.
+
+Once you've gone back or opened Ask, that try is **helped** until the day starts afresh. A helped win earns only the first star. Its time is saved as usual, and a better earlier result is kept.
 
 ## The rules, and how they're checked
 
@@ -65,6 +77,12 @@ The proofs cover site/src/rules and the choice of that heading, and not how the 
 - The report opens by itself 1.2 seconds after your day ends, unless you've opened it already or another dialog is open. "See how it went" opens it at any time.
 - While you watch a regular, the advice and the shoes' cards are what the regular would read, and it's the regular who presses.
 - Leaving the tab or the window pauses the day.
+- While the clock still shows 9:00 there's no earlier stop, and Back is a Restart.
+- "Go back to" offers only stops that Back would reach, so never the minute that's on the clock.
+- If you ask while the clock shows one of a regular's minutes, such as 9:05, they can still press in it, however much of that minute has gone.
+- A regular may press twice in one minute, to take back a shoe and rejoin that line. They may also give up a place that could earn a stamp, if that finishes sooner.
+- "Take the next step" plays the sounds of whatever happened on the way, all at once.
+- Ask after a lost day only opens the report, so it doesn't make the try a helped one.
 
 ## The code
 
