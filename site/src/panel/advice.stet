@@ -2,6 +2,7 @@
 import icons { Icon }
 import ../rules/circuit { Desk, arrival, counter_time, lap, nearest }
 import ../rules/clock { hour, length, minute, time_of_day }
+import ../rules/crowd { usual_time }
 import ../rules/forecast { Ahead, Forecast, Odds, forecast, those_ahead }
 import ../rules/visit { Visit }
 import ../scene/props { Belongings, Sneaker }
@@ -33,12 +34,15 @@ pub view Advice(visit: Visit, has_chalk: Bool) {
       <Timeline visit={visit} desk={@desk} outlook={outlook}/>
       <Remark tone={tone_of(outlook.odds)} words={timing_advice(outlook)}/>
     } else {
-      <CloseUp ahead={those_ahead(visit, @desk)}/>
-      per_folder = length(visit.office.clerk(@desk).pace.per_folder)
+      (ahead, pace) = (those_ahead(visit, @desk), visit.office.clerk(@desk).pace)
+      <CloseUp ahead={ahead}/>
       <Remark
         tone={:plain}
-        words="It’s {per_folder} a folder, and {length(visit.office.patience)} a turn."
+        words="It’s {length(pace.per_folder)} a folder, and {length(visit.office.patience)} a turn."
       />
+      if ahead.any(one => one.load == :pillow) {
+        <Remark tone={:plain} words="A pillow takes {length(usual_time(:pillow, pace))}."/>
+      }
     }
     <Remark
       tone={if visit.has_papers_for(@desk) { :good } else { :wary }}

@@ -1,4 +1,4 @@
-import test_tabs { css }
+import test_tabs { becomes_true, css }
 import ../playing { start_day, start_game, stroll_for, stroll_to, text }
 import ../rules/clock { minute, time_of_day }
 
@@ -113,4 +113,26 @@ test "the slate counts down to your turn, whoever joins behind you" {
   expect text(tab, ".slate.yours .minutes") == "20"
   expect tab.count(css(".queue.desk-photo .place:nth-child(1) .folder")) == 2
   expect tab.count(css(".queue.desk-photo .place:nth-child(3) .folder")) == 3
+}
+
+test "with no chalk, the advice times a pillow that's ahead, and not one that's behind" {
+  set_time_limit(120s)
+  tab = start_day(14)
+  stroll_to(tab, "9:05")
+  tab.press("space")
+  stroll_to(tab, "9:18")
+  expect text(tab, ".advice h2") == "If you join the line at Tax"
+  expect tab.texts(css(".tone-plain"))
+    == ["It’s 10 min a folder, and 25 min a turn.", "A pillow takes 30 min."]
+  stroll_to(tab, "10:02")
+  expect text(tab, ".advice h2") == "Your place at Photo"
+  expect tab.count(css(".queue.desk-photo .pillow")) == 1
+    and not tab.has_text(css(".advice"), "pillow")
+}
+
+test "with chalk, the estimate covers a pillow, and the advice doesn't time it" {
+  set_time_limit(120s)
+  tab = start_day(3)
+  expect becomes_true(1m, () => tab.count(css(".timeline .pillow")) > 0)
+  expect not tab.has_text(css(".advice"), "pillow")
 }
