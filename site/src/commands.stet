@@ -3,7 +3,7 @@ import widgets/shortcuts { Command }
 import ./play
 import ./sound
 
-pub type Order = press | pause | hurry | restart | sound | days | help
+pub type Order = press | pause | hurry | back | restart | sound | days | help
 pub type Overlay = days | help | report
 
 pub var overlay: Overlay? = none
@@ -20,6 +20,7 @@ pub const all: List<Command<Order>> = [
   Command { id: Order.press, label: "Leave or reclaim a shoe", keys: "space" },
   Command { id: Order.pause, label: "Pause to plan", keys: "p" },
   Command { id: Order.hurry, label: "Hurry the day along", keys: "h" },
+  Command { id: Order.back, label: "Go back in time", keys: "b" },
   Command { id: Order.restart, label: "Start the day over", keys: "r" },
   Command { id: Order.sound, label: "Mute or unmute", keys: "m" },
   Command { id: Order.days, label: "Choose a day", keys: "d" },
@@ -31,6 +32,7 @@ pub fn obey(order: Order) {
     :press => if @has_report { open(:report) } else { play.press() }
     :pause => play.toggle_pause()
     :hurry => play.toggle_hurry()
+    :back => if play.can_get_help { play.go_back(play.attempt.previous_stop()) }
     :restart => play.restart()
     :sound => sound.toggle()
     :days => open(:days)

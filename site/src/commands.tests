@@ -1,6 +1,6 @@
 import random
 import test_tabs { BrowserTab, css, wait }
-import ./playing { open_game, start_day, start_game, stroll_for, stroll_to, text }
+import ./playing { open_game, picture, start_day, start_game, stroll_for, stroll_to, text }
 
 with test_tabs
 
@@ -36,7 +36,7 @@ test "Space with Shift still down leaves a shoe, and doesn't restart the day" {
 test "Space leaves a shoe and does nothing else, whatever is held and whatever has the focus" {
   set_time_limit(120s)
   tab = start_game()
-  tab.focus(each("Leave a shoe at Photo", "Pause", "Hurry", "Restart", "Mute", "Days", "Help"))
+  tab.focus(each("Leave a shoe at Photo", "Pause", "Hurry", "Back", "Restart", "Mute", "Days", "Help"))
   tab.press(each("space", "shift+space", "ctrl+space", "alt+space"))
   expect text(tab, ".shoes b") == "At Photo | On your foot" and tab.count(css("dialog")) == 0
   expect text(tab, "[aria-pressed=true]") == "Mute"
@@ -126,12 +126,6 @@ fn take_a_look(tab: BrowserTab, look: Look, day: Int) {
     :got_it => tab.click("Got it")
     :escape | :escape_from_help => tab.press("escape")
   }
-}
-
-// All the words on the page, and how many there are of each thing that's only drawn.
-fn picture(tab: BrowserTab) -> (Text, List<Int>) {
-  drawn = [".place", ".folder", ".sneaker", ".set-aside", ".inked", "[aria-pressed=true]"]
-  (tab.screen(), drawn.map(selector => tab.count(css(selector))))
 }
 
 test "a look at Days or the help does just what a pause does, however it ends" {

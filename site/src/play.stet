@@ -1,8 +1,8 @@
 // The visit that's on the screen, and the loop that moves it on.
 import ./progress
+import ./rules/attempt { Attempt }
 import ./rules/calendar { days }
 import ./rules/planner { quickest }
-import ./rules/visit { Visit }
 import ./sound
 import ./speaker { Speaker }
 
@@ -16,7 +16,7 @@ const longest_frame_ms = 250.0
 pub type Phase = ready | strolling | paused | over
 
 pub var day_number = progress.current.next_day(days.size)
-pub var visit = Visit(days[@day_number].office())
+pub var attempt = Attempt(days[@day_number].office())
 pub var phase = Phase.ready
 pub var is_hurrying = false
 
@@ -30,14 +30,18 @@ pub var tick_share = 0.0
 var announced = 0
 
 pub live day = days[@day_number]
+pub live visit = @attempt.visit
 pub live is_own_day_under_way = not @is_watching and @phase is :strolling | :paused
+
+// Whether Back and Ask do anything.
+pub live can_get_help = not @is_watching and @phase != :ready and not @visit.is_won()
 
 live plan = quickest(@day.office()) else panic("calendar.tests checks that each day has a plan")
 pub live par = @plan.ends_at()
 
 pub fn open_day(number: Int) {
   @day_number = number
-  @visit = Visit(days[number].office())
+  @attempt = Attempt(days[number].office())
   @phase = :ready
   @is_hurrying = false
   @is_watching = false
@@ -46,6 +50,19 @@ pub fn open_day(number: Int) {
 }
 
 pub fn restart() { open_day(@day_number) }
+
+pub fn go_back(stop: Int) {
+  if stop == 0 {
+    restart()
+    return
+  }
+
+  @attempt.go_back(stop)
+  @phase = :paused
+  @is_hurrying = false
+  @announced = @visit.log.size
+  @tick_share = 0.0
+}
 
 pub fn watch_a_regular() {
   restart()
@@ -62,7 +79,7 @@ pub fn press() {
 
   match @phase {
     :ready | :paused => @phase = :strolling
-    :strolling => @visit.press()
+    :strolling => @attempt.press()
     :over => return
   }
 }
@@ -103,8 +120,8 @@ fn advance(seconds: F64) {
   @tick_share += seconds * ticks_a_second * if @is_hurrying { hurry_factor } else { 1.0 }
   while @tick_share >= 1.0 {
     @tick_share -= 1.0
-    if @is_watching and @plan.presses_at(@visit.now) { @visit.press() }
-    @visit.tick()
+    if @is_watching and @plan.presses_at(@visit.now) { @attempt.press() }
+    @attempt.tick()
   }
 }
 

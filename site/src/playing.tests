@@ -29,12 +29,26 @@ pub fn start_day(number: Int, browser: Str = "tab") -> BrowserTab {
 
 pub fn text(tab: BrowserTab, selector: Str) -> Text { tab.texts(css(selector)).join(" | ") }
 
+// All the words on the page, and how many there are of each thing that's only drawn.
+pub fn picture(tab: BrowserTab) -> (Text, List<Int>) {
+  drawn = [".place", ".folder", ".sneaker", ".set-aside", ".inked", "[aria-pressed=true]"]
+  (tab.screen(), drawn.map(selector => tab.count(css(selector))))
+}
+
 // Three of the office's minutes pass in each second.
 pub fn stroll_for(minutes: Int) { wait(1s * minutes / 3) }
 
 // Strolls until the clock shows a time such as "9:30".
 pub fn stroll_to(tab: BrowserTab, time: Str) {
   expect becomes_true(3m, () => text(tab, "[role=timer]") == time)
+}
+
+// Strolls to each of these times, and presses there.
+pub fn press_at(tab: BrowserTab, times: [Str]) {
+  for time in times {
+    stroll_to(tab, time)
+    tab.press("space")
+  }
 }
 
 // Hurries on to the moment that the day ends, before the report has opened.

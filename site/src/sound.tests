@@ -1,5 +1,5 @@
 import test_tabs
-import ./playing { open_game, perfect_monday, play_day, stroll_for, text }
+import ./playing { open_game, perfect_monday, play_day, press_at, stroll_for, stroll_to, text }
 
 with test_tabs
 
@@ -52,4 +52,22 @@ test "a day ends with one tune, and the next try has its own sounds"
   tab.click("Start strolling")
   tab.click("Leave a shoe at Photo")
   expect heard() == [260.0, 1568.0, 523.0, 659.0, 260.0]
+}
+
+test "going back plays no old sound, and what happens again sounds again"
+    with Speaker = SilentSpeaker {} {
+  set_time_limit(120s)
+  tab = open_game()
+  tab.click("Mute")
+  tab.click("Start strolling")
+  press_at(tab, ["9:05", "9:41"])
+  stroll_to(tab, "10:13")
+  before = heard()
+  expect before == [260.0, 260.0, 1568.0, 523.0]
+  for _ in 0..4 { tab.press("b") }
+  tab.click("Carry on")
+  stroll_to(tab, "9:45")
+  expect heard() == before
+  stroll_to(tab, "10:09")
+  expect heard() == before + [1568.0, 523.0]
 }

@@ -12,4 +12,5 @@ button {
 }
 
 button :global(svg) { width: 1.15rem; height: 1.15rem; }
+button.idle { opacity: 0.5; }
 button[aria-pressed="true"] { background: var(--rule); color: var(--ink); }

@@ -7,6 +7,7 @@ pub view Toolbar() {
   <div class="toolbar">
     <Tool order={:pause} label="Pause" icon={icons.pause} is_on={play.phase == :paused}/>
     <Tool order={:hurry} label="Hurry" icon={icons.fast_forward} is_on={play.is_hurrying}/>
+    <Tool order={:back} label="Back" icon={icons.rewind} is_idle={not play.can_get_help}/>
     <Tool order={:restart} label="Restart" icon={icons.rotate_ccw}/>
     <Tool
       order={:sound}
@@ -19,9 +20,10 @@ pub view Toolbar() {
   </div>
 }
 
-// `is_on` is none unless the tool is a switch.
-view Tool(order: Order, label: Str, icon: Drawing, is_on: Bool? = none) {
-  <button class="ghost" aria-pressed={is_on} on.click={commands.obey(order)}>
+// `is_on` is none unless the tool is a switch. An idle tool isn't disabled, since it would lose the
+// focus.
+view Tool(order: Order, label: Str, icon: Drawing, is_on: Bool? = none, is_idle: Bool = false) {
+  <button class="ghost" class.idle={is_idle} aria-pressed={is_on} on.click={commands.obey(order)}>
     <Icon name={icon}/>{label}
   </button>
 }

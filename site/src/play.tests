@@ -1,0 +1,90 @@
+import test_tabs { BrowserTab, css, wait }
+import ./playing {
+  open_game, perfect_monday, picture, play_day, press_at, run_out_day, start_game, stroll_to, text,
+}
+
+with test_tabs
+
+test "Back goes a stop at a time, and the day goes on from there" {
+  set_time_limit(120s)
+  tab = start_game()
+  press_at(tab, ["9:05", "9:41"])
+  stroll_to(tab, "10:13")
+  tab.press("b")
+  expect text(tab, "[role=timer], .big") == "10:12 | Carry on"
+  expect tab.count(css(".box.stamped.desk-photo")) == 1
+
+  tab.click("Back")
+  expect text(tab, "[role=timer], .shoes b") == "10:00 | At Photo | At Records"
+  expect tab.count(css(".box.stamped")) == 0
+  for _ in 0..2 { tab.press("b") }
+  expect text(tab, "[role=timer], .shoes b") == "9:36 | At Photo | On your foot"
+
+  tab.click("Carry on")
+  expect text(tab, ".news") == ""
+  stroll_to(tab, "10:07")
+  expect tab.count(css(".box.stamped")) == 0
+  stroll_to(tab, "10:09")
+  expect text(tab, ".news") == "Thunk! Photo stamped your form."
+}
+
+test "Back works after a lost day, and the next report forgets what came after" {
+  set_time_limit(180s)
+  tab = start_game()
+  tab.click("Hurry")
+  press_at(tab, ["3:54"])
+  wait(5s)
+  expect tab.count(css(".stint")) == 1
+  tab.press("escape")
+  tab.press("b")
+  wait(5s)
+  expect text(tab, "[role=timer], .big") == "3:48 | Carry on" and tab.count(css("dialog")) == 0
+  expect tab.attribute("Hurry", "aria-pressed") == "false" and tab.count(css(".shutter.shut")) == 0
+
+  tab.click("Carry on")
+  wait(6s)
+  expect text(tab, "dialog h2") == "Come back tomorrow" and tab.count(css(".stint")) == 0
+}
+
+test "Back just as the shutters fall keeps the report from opening" {
+  set_time_limit(180s)
+  tab = start_game()
+  run_out_day(tab)
+  tab.press("b")
+  wait(5s)
+  expect text(tab, "[role=timer]") == "3:48" and tab.count(css("dialog")) == 0
+}
+
+test "going back to 9:00 is a Restart" {
+  tab = open_game()
+  briefing = picture(tab)
+  tab.click("Start strolling")
+  press_at(tab, [each("9:00", "9:12")])
+  tab.press("b")
+  expect picture(tab) == briefing
+}
+
+fn expect_no_help(tab: BrowserTab) {
+  before = picture(tab)
+  tab.press("b")
+  tab.click("Back")
+  expect picture(tab) == before and text(tab, ".toolbar .idle") == "Back"
+}
+
+test "there's no help at the briefing, after a win or while watching" {
+  set_time_limit(180s)
+  tab = open_game()
+  expect_no_help(tab)
+  tab.click("Start strolling")
+  expect text(tab, ".toolbar .idle") == ""
+  play_day(tab, perfect_monday)
+  tab.press("escape")
+  expect_no_help(tab)
+
+  tab.click("See how it went")
+  tab.click("Watch a regular")
+  stroll_to(tab, "9:30")
+  expect_no_help(tab)
+  tab.press("p")
+  expect_no_help(tab)
+}
