@@ -8,6 +8,9 @@ main { display: grid; grid-template-columns: minmax(0, 1fr) 24rem; height: 100dv
   -webkit-tap-highlight-color: transparent;
 }
 
+/* The tag goes in the sky, so that nothing has to make room for it. */
+.stage :global(.helped) { position: absolute; top: 0.2rem; right: 0.3rem; font-size: min(1rem, 3.2vmin); }
+
 /* The news hangs in the tree, where it covers nothing that matters. */
 .news { position: absolute; top: 46%; left: 50%; width: min(16rem, 42%); margin: 0; translate: -50% -50%; }
 

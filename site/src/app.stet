@@ -3,6 +3,7 @@ import ./commands { Order }
 import ./dialogs/day_picker { DayPicker }
 import ./dialogs/help { Help }
 import ./dialogs/report { Report }
+import ./helped_tag { HelpedTag }
 import ./panel/panel { Panel }
 import ./play
 import ./scene/courtyard { Courtyard }
@@ -32,6 +33,7 @@ view Page() {
     <div class="stage" role="presentation" on.click={commands.obey(:press)}>
       <Courtyard key={play.day_number}/>
       <News/>
+      <HelpedTag/>
     </div>
     <Panel/>
     if commands.overlay is some(overlay) {

@@ -111,7 +111,7 @@ fn play_out_day() {
     last_frame = frame
   }
 
-  if @visit.is_won() and not @is_watching { progress.save_win(@day_number, @visit, @par) }
+  if @visit.is_won() and not @is_watching { progress.save_win(@day_number, @attempt, @par) }
 
   @phase = :over
 }

@@ -88,3 +88,29 @@ test "there's no help at the briefing, after a win or while watching" {
   tab.press("p")
   expect_no_help(tab)
 }
+
+test "a try that has gone back is helped until the day starts afresh" {
+  set_time_limit(120s)
+  tab = start_game()
+  stroll_to(tab, "9:30")
+  expect text(tab, ".helped") == ""
+  for _ in 0..2 { tab.press("b") }
+  tab.press("d")
+  tab.click(css(".day-0"))
+  expect text(tab, ".helped") == "With help: one star" and text(tab, "[role=timer]") == "9:12"
+  tab.press(each("b", "r"))
+  expect text(tab, ".helped") == ""
+}
+
+test "a perfect day that has gone back saves its time and one star" {
+  set_time_limit(180s)
+  tab = start_game()
+  press_at(tab, ["9:05", "9:17"])
+  tab.press("b")
+  tab.click("Carry on")
+  play_day(tab, perfect_monday[1..].map(minutes => minutes - 12))
+  expect text(tab, ".certificate p") == "As of 12:32, the bearer may keep a goat."
+  expect text(tab, "dialog .helped") == "With help: one star"
+  expect tab.count(css(".merits .earned")) == tab.count(css(".merits li:first-child .earned")) == 1
+  expect tab.stored(:local, "record") == `{"bests":[[0,{"stars":1,"finished_at":1060}]]}`
+}

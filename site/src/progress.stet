@@ -1,12 +1,12 @@
 // The record that's kept in the browser.
 import storage
+import ./rules/attempt { Attempt }
 import ./rules/record { Record }
-import ./rules/visit { Visit }
 
 live saved = storage.slot("record", Record {}, from_text: Record.parse)
 
 pub live current = @saved.value
 
-pub fn save_win(day: Int, visit: Visit, par: Int) {
-  @saved.change(it => it.add_visit(day, visit, par))
+pub fn save_win(day: Int, attempt: Attempt, par: Int) {
+  @saved.change(it => it.add_attempt(day, attempt, par))
 }

@@ -2,6 +2,7 @@
 import widgets/dialog { Dialog }
 import ../commands
 import ../emblem { Emblem }
+import ../helped_tag { HelpedTag }
 import ../play
 import ../rules/calendar { days }
 import ../rules/circuit { Desk }
@@ -17,9 +18,10 @@ pub view Report(visit: Visit) {
 
   <Dialog aria-label="The day’s report" on.close={commands.close_overlay()}>
     <Certificate visit={visit} permit={play.day.permit}/>
+    <HelpedTag/>
     <ul class="merits">
       for merit in Merit.all {
-        <li><Star is_earned={earns(visit, merit, play.par)}/>{merit_label(merit)}</li>
+        <li><Star is_earned={earns(play.attempt, merit, play.par)}/>{merit_label(merit)}</li>
       }
     </ul>
     <ShoeChart visit={visit}/>

@@ -42,6 +42,13 @@ pub fn Attempt.tick(edit self) {
   if @visit.now == @stops.size * stretch { @stops.push(@visit) }
 }
 
+// Walks on without a press, until this time or the end of the day.
+pub fn Attempt.stroll_until(edit self, at: Int) {
+  claim @is_helped == old @is_helped
+
+  while @visit.now < at and not @visit.is_over() { @tick() }
+}
+
 // What comes next depends on the visit alone, so a day that's gone back to plays out as it did.
 spec fn pressed(visit: Visit) -> Visit {
   var after = visit

@@ -1,7 +1,7 @@
 // The player's best result on each day that they've won.
 import json { Json }
+import ./attempt { Attempt }
 import ./score { Merit }
-import ./visit { Visit }
 
 // The most stars and the earliest finish, which may be from different tries.
 pub data Best { stars: Int, finished_at: Int }
@@ -18,13 +18,13 @@ pub fn Record.parse(text: Str) -> Record? {
   record
 }
 
-pub fn Record.add_visit(edit self, day: Int, visit: Visit, par: Int) {
-  claim if not visit.is_won() { identical(self, old self) }
+pub fn Record.add_attempt(edit self, day: Int, attempt: Attempt, par: Int) {
+  claim if not attempt.visit.is_won() { identical(self, old self) }
 
   // A win is entered with its own stars and time, except where an earlier one did better.
-  spec earned = Best { stars: score.stars(visit, par), finished_at: visit.now }
+  spec earned = Best { stars: score.stars(attempt, par), finished_at: attempt.visit.now }
   spec earlier = (old @bests).get(day) else earned
-  claim if visit.is_won() {
+  claim if attempt.visit.is_won() {
     @bests.get(day) is some(best)
       and best.stars == max(earned.stars, earlier.stars)
       and best.finished_at == min(earned.finished_at, earlier.finished_at)
@@ -32,8 +32,13 @@ pub fn Record.add_visit(edit self, day: Int, visit: Visit, par: Int) {
 
   claim every other: Int { other == day or @bests.get(other) == (old @bests).get(other) }
 
-  if visit.is_won() {
-    @add_win(day, Best { stars: score.stars(visit, par), finished_at: visit.now })
+  // Help never puts a second star in the record.
+  claim if attempt.is_helped and @bests.get(day) is some(best) {
+    best.stars <= 1 or (old @bests).get(day)?.stars == best.stars
+  }
+
+  if attempt.visit.is_won() {
+    @add_win(day, Best { stars: score.stars(attempt, par), finished_at: attempt.visit.now })
   }
 }
 

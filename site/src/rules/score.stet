@@ -1,4 +1,5 @@
 // How a finished visit is judged and retold.
+import ./attempt { Attempt }
 import ./circuit { Desk, counter_time }
 import ./clock { minute }
 import ./line { Foot }
@@ -8,20 +9,22 @@ import ./visit { Visit, losses }
 pub type Merit = permit | tidy | quick
 
 // `par` is when the planner gets its last stamp. A finish on the same mat counts as matching it.
-pub fn earns(visit: Visit, merit: Merit, par: Int) -> Bool {
+pub fn earns(attempt: Attempt, merit: Merit, par: Int) -> Bool {
   claim if result {
-    every desk: Desk { visit.has_stamp(desk) }
+    every desk: Desk { attempt.visit.has_stamp(desk) }
   }
 
-  claim if visit.is_won() {
+  claim if attempt.visit.is_won() {
     result == match merit {
       :permit => true
-      :tidy => losses(visit) == 0
-      :quick => visit.now - par < 4 * minute
+      :tidy => not attempt.is_helped and losses(attempt.visit) == 0
+      :quick => not attempt.is_helped and attempt.visit.now - par < 4 * minute
     }
   }
 
+  visit = attempt.visit
   if not visit.is_won() { return false }
+  if attempt.is_helped { return merit == :permit }
   match merit {
     :permit => true
     :tidy => places_lost(visit) == 0
@@ -29,12 +32,13 @@ pub fn earns(visit: Visit, merit: Merit, par: Int) -> Bool {
   }
 }
 
-pub fn stars(visit: Visit, par: Int) -> Int {
-  spec for_tidiness = if losses(visit) == 0 { 1 } else { 0 }
-  spec for_speed = if visit.now - par < 4 * minute { 1 } else { 0 }
-  claim result == if visit.is_won() { 1 + for_tidiness + for_speed } else { 0 }
+pub fn stars(attempt: Attempt, par: Int) -> Int {
+  spec for_tidiness = if losses(attempt.visit) == 0 { 1 } else { 0 }
+  spec for_speed = if attempt.visit.now - par < 4 * minute { 1 } else { 0 }
+  spec extras = if attempt.is_helped { 0 } else { for_tidiness + for_speed }
+  claim result == if attempt.visit.is_won() { 1 + extras } else { 0 }
 
-  Merit.all.count(merit => earns(visit, merit, par))
+  Merit.all.count(merit => earns(attempt, merit, par))
 }
 
 // A place that the player gave up on purpose isn't counted.
