@@ -24,6 +24,28 @@ test "every day can be won by drops that look right, some made before the stamps
   expect early_drops >= 1
 }
 
+// Saved stars were earned against these, so a change to the planner mustn't move them.
+test "each day's regular presses at the same minutes as ever, and ends on the same tick" {
+  plans = days.filter_map(day => planner.quickest(day.office()))
+  expect plans.map(plan => (plan.waits.map(wait => wait.from / minute), plan.ends_at())) == [
+    ([5, 41, 77, 113, 149], 1060),
+    ([5, 29, 113, 101, 197], 1300),
+    ([17, 125, 161, 209, 233], 1480),
+    ([5, 113, 161, 209, 257], 1600),
+    ([17, 53, 101, 185, 209], 1360),
+    ([41, 77, 125, 209, 233], 1480),
+    ([41, 77, 125, 173, 209], 1360),
+    ([53, 89, 137, 185, 281], 1720),
+    ([53, 137, 209, 185, 281], 1720),
+    ([41, 53, 125, 209, 257], 1600),
+    ([5, 41, 149, 137, 233], 1482),
+    ([17, 113, 149, 185, 281], 1720),
+    ([29, 53, 101, 125, 197], 1300),
+    ([53, 77, 149, 125, 221], 1420),
+    ([5, 101, 113, 209, 197], 1600),
+  ]
+}
+
 test "the planner can't finish any day with one shoe" {
   expect planner.quickest(days[each(0..days.size)].office(), shoes: 1) is none
 }
