@@ -86,7 +86,7 @@ fn turn_start(visit: Visit, desk: Desk) -> Start {
   }
 }
 
-fn meeting_in_turn(visit: Visit, desk: Desk, start: Int, turn_length: Int) -> Int? {
+pub fn meeting_in_turn(visit: Visit, desk: Desk, start: Int, turn_length: Int) -> Int? {
   meeting = max(start, arrival(desk, start))
   if meeting < min(start + turn_length, visit.office.closes_at) { meeting } else { none }
 }
