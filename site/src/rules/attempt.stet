@@ -49,6 +49,13 @@ pub fn Attempt.stroll_until(edit self, at: Int) {
   while @visit.now < at and not @visit.is_over() { @tick() }
 }
 
+pub fn Attempt.press_at(edit self, at: Int) {
+  claim @is_helped == old @is_helped
+
+  @stroll_until(at)
+  @press()
+}
+
 // What comes next depends on the visit alone, so a day that's gone back to plays out as it did.
 spec fn pressed(visit: Visit) -> Visit {
   var after = visit

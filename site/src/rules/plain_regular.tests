@@ -1,6 +1,7 @@
 // The regular again, written from README.md with no call to the planner. It tries every way of
 // pressing with the real rules, and gives up on one when a shoe that it left or kept is lost.
 import random
+import ./attempt { Attempt }
 import ./calendar { days }
 import ./circuit { Desk, nearest }
 import ./clock { hour, minute }
@@ -57,15 +58,15 @@ fn soonest_wins(start: Visit) -> List<Trial> {
 }
 
 // Makes some of the day's best presses and a few careless ones, and stops at any tick.
-pub fn muddle_through(day: Int, seed: Int) -> Visit {
-  var rng = random.new(seed), visit = Visit(days[day].office())
-  plan = quickest_from(visit) else panic("every day has a plan")
-  for _ in 0..rng.below(4 * hour) {
-    if plan.presses_at(visit.now) and rng.below(4) > 0 or rng.below(300) == 0 { visit.press() }
-    visit.tick()
+pub fn muddle_through(day: Int, seed: Int) -> Attempt {
+  var rng = random.new(seed), attempt = Attempt(days[day].office())
+  plan = quickest_from(attempt.visit) else panic("every day has a plan")
+  for now in 0..rng.below(4 * hour) {
+    if plan.presses_at(now) and rng.below(4) > 0 or rng.below(300) == 0 { attempt.press() }
+    attempt.tick()
   }
 
-  visit
+  attempt
 }
 
 // The planner's way has to be among the soonest, and then the shortest, of all that were tried.
@@ -80,12 +81,12 @@ fn checked_plan(visit: Visit) -> Plan? {
 
 test "the planner agrees with trying everything, from any moment of any day" (day: u8, seed: u32) {
   set_time_limit(120s)
-  _ = checked_plan(muddle_through(Int(day) % days.size, seed))
+  _ = checked_plan(muddle_through(Int(day) % days.size, seed).visit)
 }
 
 test "the two agree on lost days, kept shoes, rejoined lines and days with no press left" {
   set_time_limit(120s)
-  found = List.filled_by(300, seed => checked_plan(muddle_through(seed % days.size, seed)))
+  found = List.filled_by(300, seed => checked_plan(muddle_through(seed % days.size, seed).visit))
   plans = found.filter_map(plan => plan)
   expect plans.size < found.size
   expect plans.any(plan => plan.waits.any(wait => wait.is_kept and wait.from < wait.to))

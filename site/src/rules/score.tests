@@ -4,11 +4,7 @@ import ./office { Office }
 
 fn play_out(take office: Office, presses: [Int]) -> Attempt {
   var attempt = Attempt(office)
-  for minutes in presses {
-    attempt.stroll_until(minutes * minute)
-    attempt.press()
-  }
-
+  for minutes in presses { attempt.press_at(minutes * minute) }
   attempt.stroll_until(240 * minute)
   attempt
 }
