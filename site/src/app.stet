@@ -1,5 +1,6 @@
 import widgets/shortcuts
 import ./commands { Order }
+import ./dialogs/ask { Ask }
 import ./dialogs/day_picker { DayPicker }
 import ./dialogs/help { Help }
 import ./dialogs/report { Report }
@@ -38,6 +39,7 @@ view Page() {
     <Panel/>
     if commands.overlay is some(overlay) {
       match overlay {
+        :ask => <Ask attempt={play.attempt}/>
         :days => <DayPicker/>
         :help => <Help/>
         :report => <Report visit={play.visit}/>

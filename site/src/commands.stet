@@ -3,8 +3,8 @@ import widgets/shortcuts { Command }
 import ./play
 import ./sound
 
-pub type Order = press | pause | hurry | back | restart | sound | days | help
-pub type Overlay = days | help | report
+pub type Order = press | pause | hurry | back | ask | restart | sound | days | help
+pub type Overlay = ask | days | help | report
 
 pub var overlay: Overlay? = none
 
@@ -21,6 +21,7 @@ pub const all: List<Command<Order>> = [
   Command { id: Order.pause, label: "Pause to plan", keys: "p" },
   Command { id: Order.hurry, label: "Hurry the day along", keys: "h" },
   Command { id: Order.back, label: "Go back in time", keys: "b" },
+  Command { id: Order.ask, label: "Ask a regular", keys: "a" },
   Command { id: Order.restart, label: "Start the day over", keys: "r" },
   Command { id: Order.sound, label: "Mute or unmute", keys: "m" },
   Command { id: Order.days, label: "Choose a day", keys: "d" },
@@ -33,6 +34,7 @@ pub fn obey(order: Order) {
     :pause => play.toggle_pause()
     :hurry => play.toggle_hurry()
     :back => if play.can_get_help { play.go_back(play.attempt.previous_stop()) }
+    :ask => if play.can_get_help { open(if @has_report { :report } else { :ask }) }
     :restart => play.restart()
     :sound => sound.toggle()
     :days => open(:days)
@@ -43,6 +45,7 @@ pub fn obey(order: Order) {
 fn open(chosen: Overlay) {
   play.pause()
   @overlay = chosen
+  if chosen == :ask { play.mark_helped() }
   if chosen == :report { @is_report_seen = true }
 }
 
@@ -52,6 +55,16 @@ pub fn go_to_day(number: Int) {
   close_overlay()
   if number == play.day_number and play.is_own_day_under_way { return }
   play.open_day(number)
+}
+
+pub fn go_back(stop: Int) {
+  close_overlay()
+  play.go_back(stop)
+}
+
+pub fn take_step(at: Int) {
+  close_overlay()
+  play.take_step(at)
 }
 
 pub fn watch_a_regular() {

@@ -64,6 +64,14 @@ pub fn go_back(stop: Int) {
   @tick_share = 0.0
 }
 
+pub fn mark_helped() { @attempt.mark_helped() }
+
+// Strolls on in an instant, and presses once.
+pub fn take_step(at: Int) {
+  @attempt.press_at(at)
+  @tick_share = 0.0
+}
+
 pub fn watch_a_regular() {
   restart()
   @is_watching = true

@@ -66,9 +66,9 @@ test "going back to 9:00 is a Restart" {
 
 fn expect_no_help(tab: BrowserTab) {
   before = picture(tab)
-  tab.press("b")
-  tab.click("Back")
-  expect picture(tab) == before and text(tab, ".toolbar .idle") == "Back"
+  for key in ["b", "a"] { tab.press(key) }
+  for label in ["Back", "Ask"] { tab.click(label) }
+  expect picture(tab) == before and text(tab, ".toolbar .idle") == "Back | Ask"
 }
 
 test "there's no help at the briefing, after a win or while watching" {

@@ -71,3 +71,18 @@ test "going back plays no old sound, and what happens again sounds again"
   stroll_to(tab, "10:09")
   expect heard() == before + [1568.0, 523.0]
 }
+
+test "a regular's step sounds what happened on the way, once" with Speaker = SilentSpeaker {} {
+  set_time_limit(120s)
+  tab = open_game()
+  tab.click("Mute")
+  tab.click("Start strolling")
+  for _ in 0..3 {
+    tab.press("a")
+    tab.click("Take the next step")
+  }
+
+  tab.click("Carry on")
+  stroll_to(tab, "10:19")
+  expect heard() == [260.0, 260.0, 1568.0, 523.0, 260.0]
+}

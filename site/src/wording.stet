@@ -20,6 +20,17 @@ pub fn move_label(visit: Visit) -> Text {
   }
 }
 
+// One of a regular's presses, which is a drop, a withdrawal or a fetch.
+pub fn step_label(step: Entry) -> Text {
+  title = step.desk.title
+  match step.what {
+    :dropped => "Leave a shoe at {title}"
+    :withdrawn => "Take your shoe out at {title}"
+    :fetched => "Fetch your shoe at {title}"
+    :called | :stamped | :turned_away | :missed => panic("no press does that")
+  }
+}
+
 pub fn news(entry: Entry) -> Text {
   title = entry.desk.title
   match entry.what {

@@ -78,6 +78,12 @@ pub fn Attempt.previous_stop(self) -> Int {
   max(0, @visit.now - minute) / stretch
 }
 
+pub fn Attempt.mark_helped(edit self) {
+  claim identical(self, Attempt { ..old self, is_helped: true })
+
+  @is_helped = true
+}
+
 pub fn Attempt.go_back(edit self, stop: Int) {
   require 0 <= stop < @stops.size
 
