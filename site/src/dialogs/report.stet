@@ -12,6 +12,7 @@ import ../rules/score { Merit, earns, stints }
 import ../rules/visit { Visit }
 import ../scene/props { Sneaker }
 import ../star { Star }
+import ./go_back { GoBack }
 
 pub view Report(visit: Visit) {
   live has_next = visit.is_won() and play.day_number + 1 < days.size
@@ -27,6 +28,7 @@ pub view Report(visit: Visit) {
     <ShoeChart visit={visit}/>
     <footer>
       <button class="ghost" on.click={commands.watch_a_regular()}>"Watch a regular"</button>
+      if not visit.is_won() { <GoBack attempt={play.attempt}/> }
       <button class.primary={not @has_next} on.click={commands.go_to_day(play.day_number)}>
         "Try again"
       </button>

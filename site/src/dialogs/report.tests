@@ -18,6 +18,7 @@ test "a perfect day earns the permit and three stars, and leads to the next" {
   expect text(tab, ".foot-left .stint") == "Photo | Tax | Health"
   expect text(tab, ".foot-right .stint") == "Records | Notary"
   expect tab.count(css(".wasted")) == 0
+  expect text(tab, "dialog button") == "Watch a regular | Try again | Next day"
 
   tab.click("Next day")
   expect text(tab, ".briefing h2") == "Tuesday, week 1"
@@ -99,6 +100,24 @@ test "a report that's closed at once stays closed, and the next try's opens by i
   run_out_day(tab)
   wait(5s)
   expect text(tab, "dialog h2") == "Come back tomorrow"
+}
+
+test "a lost day's report goes back to where a regular could finish, each time it's lost" {
+  set_time_limit(180s)
+  tab = start_game()
+  play_day(tab, [])
+  expect text(tab, "dialog button") == "Watch a regular | Go back to 10:12 | Try again"
+  tab.press("escape")
+  tab.press("b")
+  expect text(tab, "[role=timer], .big") == "3:48 | Carry on"
+  expect tab.attribute("Hurry", "aria-pressed") == "false"
+
+  tab.click("Carry on")
+  wait(6s)
+  expect text(tab, "dialog .helped") == "With help: one star"
+  tab.click("Go back to 10:12")
+  wait(5s)
+  expect text(tab, "[role=timer], .big") == "10:12 | Carry on" and tab.count(css("dialog")) == 0
 }
 
 // What a player might open, and close again, before the report comes.
