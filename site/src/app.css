@@ -40,3 +40,8 @@ main { display: grid; grid-template-columns: minmax(0, 1fr) 24rem; height: 100dv
   /* The clock, the advice and the buttons need 26rem between them. */
   .stage { order: 1; height: clamp(10rem, 100dvh - 26rem, 85vw); }
 }
+
+/* A tall phone also shows the form's boxes, which panel/form.stet puts in one row. */
+@media (max-width: 40rem) and (min-height: 46rem) {
+  .stage { height: min(100dvh - 31.7rem, 85vw); }
+}

@@ -1,5 +1,5 @@
 import test_tabs { BrowserTab, css, wait }
-import ./playing { open_game, start_game, stroll_for, text }
+import ./playing { open_game, start_day, start_game, stroll_for, stroll_to, text }
 
 with test_tabs
 
@@ -119,9 +119,13 @@ test "a phone shows the warning of missing stamps along with the good timing" {
 
 test "the clock, the courtyard, the advice and the buttons are all in sight, from phones up" {
   set_time_limit(180s)
-  tab = start_game()
-  stroll_for(29)
+
+  // The last day has no chalk, and a pillow at Tax, which takes a third remark.
+  (day, minutes, remarks) = each((0, 29, 2), (14, 18, 3))
+  tab = start_day(day)
+  stroll_for(minutes)
   tab.press("p")
+  expect tab.count(css(".remark")) == remarks
 
   var cramped = List<(Int, Int)>()
   for short in [320, 360, 390, 430, 500, 545, 560, 580, 600, 620, 660, 768, 1024] {
@@ -136,8 +140,37 @@ test "the clock, the courtyard, the advice and the buttons are all in sight, fro
   expect cramped == []
 }
 
+test "at 390 by 844, the form's five boxes are in sight along with the advice and the shoes" {
+  set_time_limit(180s)
+
+  // After the first, these have the longest list of missing stamps, and pillows with no chalk.
+  tab = start_day(each(0, 11, 14))
+  tab.resize(390, 844)
+  for time in ["9:06", "9:18", "9:30", "9:42", "9:54"] {
+    stroll_to(tab, time)
+    expect tab.count(css(".one-row .box")) == 5
+    expect are_in_sight(tab, ".stage, .advice, .shoes, .box, .controls", 390.0, 844.0)
+  }
+}
+
+test "at 320 by 568, all eight small buttons are in sight, and so is the mark of a helped try" {
+  set_time_limit(120s)
+  tab = start_game()
+  tab.resize(320, 568)
+  tab.click("Ask")
+  tab.click("Close")
+  expect text(tab, ".toolbar button") == "Pause | Hurry | Back | Ask | Restart | Mute | Days | Help"
+  expect are_in_sight(tab, ".toolbar button, .big, .helped, .kiosk", 320.0, 568.0)
+  for label in tab.texts(css(".toolbar button")) { expect not tab.overflows_horizontally(label) }
+}
+
 fn is_all_in_sight(tab: BrowserTab, width: F64, height: F64) -> Bool {
-  boxes = tab.bounding_boxes(css(".day-clock, .stage, .timeline, .remark, .controls"))
+  are_in_sight(tab, ".day-clock, .stage, .timeline, .close-up, .remark, .controls", width, height)
+}
+
+// Whether they're all on the screen, and none covers another.
+fn are_in_sight(tab: BrowserTab, selector: Str, width: F64, height: F64) -> Bool {
+  boxes = tab.bounding_boxes(css(selector))
   boxes.all(box => box.x >= 0.0 and (box.x + box.width).round() <= width)
     and boxes.all(box => box.y >= 0.0 and (box.y + box.height).round() <= height)
     and boxes.all(box => boxes.count(other => other.overlaps(box)) == 1)

@@ -34,7 +34,9 @@ pub fn obey(order: Order) {
     :pause => play.toggle_pause()
     :hurry => play.toggle_hurry()
     :back => if play.can_get_help { play.go_back(play.attempt.previous_stop()) }
-    :ask => if play.can_get_help { open(if @has_report { :report } else { :ask }) }
+    :ask => if play.can_get_help {
+      open(if @has_report { :report } else { :ask })
+    }
     :restart => play.restart()
     :sound => sound.toggle()
     :days => open(:days)

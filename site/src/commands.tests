@@ -36,7 +36,19 @@ test "Space with Shift still down leaves a shoe, and doesn't restart the day" {
 test "Space leaves a shoe and does nothing else, whatever is held and whatever has the focus" {
   set_time_limit(120s)
   tab = start_game()
-  tab.focus(each("Leave a shoe at Photo", "Pause", "Hurry", "Back", "Ask", "Restart", "Mute", "Days", "Help"))
+  tab.focus(
+    each(
+      "Leave a shoe at Photo",
+      "Pause",
+      "Hurry",
+      "Back",
+      "Ask",
+      "Restart",
+      "Mute",
+      "Days",
+      "Help",
+    )
+  )
   tab.press(each("space", "shift+space", "ctrl+space", "alt+space"))
   expect text(tab, ".shoes b") == "At Photo | On your foot" and tab.count(css("dialog")) == 0
   expect text(tab, "[aria-pressed=true]") == "Mute"

@@ -16,3 +16,8 @@ text { font-size: 12.5px; font-weight: 700; }
 .caption { fill: var(--shoe); text-anchor: middle; }
 .pass { fill: var(--desk); }
 .pass rect { stroke: var(--paper); stroke-width: 1.5; }
+
+/* On the lowest screens, this leaves room for the remark about a pillow. */
+@media (max-height: 22rem) {
+  .close-up { max-height: 3.2rem; }
+}

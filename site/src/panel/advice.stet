@@ -126,7 +126,7 @@ view Pass(at: Int, now: Int) {
 }
 
 view CloseUp(ahead: [Ahead]) {
-  <svg class="close-up" viewBox="0 0 {width} 76" role="img" aria-label={wording.loads_label(ahead)}>
+  <svg class="close-up" viewBox="0 8 {width} 58" role="img" aria-label={wording.loads_label(ahead)}>
     <rect class="track" y="8" width={width} height="58" rx="6"/>
     for i, one in ahead key i {
       <g transform="translate({26 + 47 * i} 56) scale(1.15)"><Belongings load={one.load}/></g>

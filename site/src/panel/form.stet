@@ -11,6 +11,19 @@ const width = 340.0
 const height = 190.0
 const row_height = 62.0
 
+// A tall phone has room for the boxes if they're all in one row. app.css leaves that room.
+const tall_phone = "(max-width: 40rem) and (min-height: 46rem)"
+const one_row_height = 80.0
+
+var is_one_row = Window.matches_media(tall_phone)
+
+task follow_window {
+  loop {
+    await Window.wait_for(["resize"])
+    @is_one_row = Window.matches_media(tall_phone)
+  }
+}
+
 // The length of the longest chain of stamps that has to come before this one.
 fn depth(office: Office, desk: Desk) -> Int {
   office.clerk(desk).needs.map(need => depth(office, need) + 1).max() else 0
@@ -31,10 +44,19 @@ fn pull(office: Office, desk: Desk) -> F64 {
   needs.sum(need => box_center(office, need).y) / F64(max(1, needs.size))
 }
 
+fn row_center(office: Office, desk: Desk) -> Point {
+  column = Desk.all.sorted_by(other => depth(office, other)).find(desk) else panic("it's a desk")
+  point(width * (F64(column) + 0.5) / F64(Desk.all.size), 42.0)
+}
+
+fn center(office: Office, desk: Desk) -> Point {
+  if @is_one_row { row_center(office, desk) } else { box_center(office, desk) }
+}
+
 pub view Form(visit: Visit, permit: Str) {
-  <section class="form" aria-label="Your form">
+  <section class="form" class.one-row={@is_one_row} aria-label="Your form">
     <h2><small>"Application to "</small>{permit}</h2>
-    <svg viewBox="0 0 {width} {height}" role="list">
+    <svg viewBox="0 0 {width} {if @is_one_row { one_row_height } else { height }}" role="list">
       for desk in Desk.all {
         for need in visit.office.clerk(desk).needs {
           <Arrow visit={visit} need={need} desk={desk}/>
@@ -46,14 +68,23 @@ pub view Form(visit: Visit, permit: Str) {
 }
 
 view Arrow(visit: Visit, need: Desk, desk: Desk) {
-  live from = box_center(visit.office, need)
-  live to = box_center(visit.office, desk)
+  live from = center(visit.office, need)
+  live to = center(visit.office, desk)
   live middle = (@from.x + @to.x) / 2.0
+
+  // In one row, an arrow hops over the boxes between, and a longer one hops higher.
+  live hop = @from.y - 28.0 - (@to.x - @from.x) / 12.0
 
   <path
     class="arrow desk-{need.name}"
     class.met={visit.has_stamp(need)}
-    d="M{@from.x + 24.0} {@from.y} C{@middle} {@from.y} {@middle} {@to.y} {@to.x - 25.0} {@to.y} m-5 -4l5 4l-5 4"
+    d={
+      if @is_one_row {
+        "M{@from.x + 7.0} {@from.y - 21.0} C{@from.x + 7.0} {@hop} {@to.x - 7.0} {@hop} {@to.x - 7.0} {@to.y - 21.0} m-5 -4l5 4l2 -6"
+      } else {
+        "M{@from.x + 24.0} {@from.y} C{@middle} {@from.y} {@middle} {@to.y} {@to.x - 25.0} {@to.y} m-5 -4l5 4l-5 4"
+      }
+    }
   />
 }
 
@@ -63,7 +94,7 @@ view StampBox(visit: Visit, desk: Desk) {
   <g
     class="box desk-{desk.name}"
     class.stamped={visit.has_stamp(desk)}
-    transform={box_center(visit.office, desk).translation()}
+    transform={center(visit.office, desk).translation()}
     role="listitem"
     aria-label={box_label(visit, desk)}
   >

@@ -43,7 +43,7 @@ h1 span { color: var(--shoe); }
   .panel { display: contents; }
   .panel > * { padding-inline: 0.8rem; }
   header { padding-block: 0.4rem; }
-  .guidance { padding-top: 1rem; }
+  .guidance { padding-top: 0.5rem; }
   .paperwork { padding-block: 0.4rem; }
 }
 

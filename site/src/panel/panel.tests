@@ -33,6 +33,15 @@ test "the form puts each window to the right of those that it needs, with an arr
     == "M109 150 C170 150 170 119 230 119 m-5 -4l5 4l-5 4"
 }
 
+test "a tall phone has the form's boxes in one row, in an order that they can be stamped in" {
+  tab = open_game()
+  tab.resize(390, 844)
+  expect boxes(tab, "transform") == [34, 102, 238, 170, 306].map(x => "translate({x}.0 42.0)")
+  expect tab.count(css(".arrow")) == 4
+  tab.resize(844, 390)
+  expect boxes(tab, "transform")[0] == "translate(85.0 26.0)"
+}
+
 test "the form shows where a shoe is, and then its stamp" {
   set_time_limit(120s)
   tab = start_game()

@@ -1,7 +1,7 @@
-.toolbar { display: flex; gap: 2px; }
+.toolbar { display: flex; gap: 1px; }
 
 button {
-  flex: 1;
+  flex: 1 1 auto;
   flex-direction: column;
   gap: 0.1rem;
   min-width: 0;
