@@ -27,6 +27,25 @@ pub view Help() {
       " You want a wait of a little under one lap, or two. And you can join a line before you have "
       "its stamps, if your other shoe will earn them first."
     </p>
+    <p>
+      <b>"Back"</b>
+      " goes to the last stop before the minute on the clock, and forgets what came after. The stops "
+      "are :00, :12, :24, :36 and :48. You can go back again and again, even once the day is lost. "
+      "Going back to 9:00 is a Restart."
+    </p>
+    <p>
+      <b>"Ask"</b>
+      " lists the presses with which a regular would finish from here, and can take the next step "
+      "for you. If they couldn’t finish, it offers the latest stop from which they could. A regular "
+      "knows how long everyone will take, but presses only at :05, :17, :29, :41 and :53, so finer "
+      "timing may still win."
+    </p>
+    <p>
+      <b>"A win with help earns only the first star."</b>
+      " Once you’ve gone back or opened Ask, that try is helped until the day starts afresh. Its "
+      "time is saved as usual, and a better earlier result is kept. There’s no help at the "
+      "briefing, after a win or while you watch a regular."
+    </p>
     <shortcuts.Sheet class="keys" commands={commands.all}/>
     <footer><button class="primary" on.click={commands.close_overlay()}>"Got it"</button></footer>
   </Dialog>
