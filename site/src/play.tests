@@ -1,6 +1,8 @@
+import random
 import test_tabs { BrowserTab, css, wait }
 import ./playing {
-  open_game, perfect_monday, picture, play_day, press_at, run_out_day, start_game, stroll_to, text,
+  open_game, perfect_monday, picture, play_day, press_at, run_out_day, start_day, start_game,
+  stroll_for, stroll_to, text,
 }
 
 with test_tabs
@@ -26,6 +28,36 @@ test "Back goes a stop at a time, and the day goes on from there" {
   expect tab.count(css(".box.stamped")) == 0
   stroll_to(tab, "10:09")
   expect text(tab, ".news") == "Thunk! Photo stamped your form."
+}
+
+// Strolls for 80 minutes, with presses at moments that the seed settles.
+fn wander(tab: BrowserTab, seed: Int) {
+  var rng = random.new(seed)
+  tab.click("Carry on")
+  for _ in 0..8 {
+    stroll_for(10)
+    if rng.below(2) == 0 { tab.press("space") }
+  }
+
+  tab.press("p")
+}
+
+test "Back shows the page as it was, and the same presses lead to the same page again" {
+  set_time_limit(180s)
+  number = each(0, 8, 14)
+  tab = start_day(number)
+  press_at(tab, ["9:17"])
+  stroll_to(tab, "9:30")
+  tab.press("b")
+  at_stop = picture(tab)
+  wander(tab, number)
+  later = picture(tab)
+
+  // It's about 10:44, and the stop was at 9:24.
+  for _ in 0..7 { tab.press("b") }
+  expect picture(tab) == at_stop
+  wander(tab, number)
+  expect picture(tab) == later
 }
 
 test "Back works after a lost day, and the next report forgets what came after" {
