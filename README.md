@@ -14,7 +14,7 @@ You stroll past the five windows once an hour, which takes 20 seconds. **Press S
 
 Each folder ahead takes about ten minutes. When your shoe reaches the front, the clerk calls for a while, and you have to cross that window's mat before the call ends. So the best wait is a little under a lap, and it pays to join a line while your other shoe is still earning the stamp that it needs.
 
-There are fifteen days, to play in any order. They bring drowsy and brisk clerks, naps, parcels, and Fridays with no estimates. A win earns a star, with one more for losing no place, and one for matching a regular's time. You can watch the regular afterward. Your best results are kept in the browser, but a day in progress isn't.
+There are fifteen days, to play in any order. They bring drowsy and brisk clerks, naps, parcels, and Fridays with no estimates. A win without help earns a star, with one more for losing no place, and one for matching a regular's time. You can watch the regular afterward. Your best results are kept in the browser, but a day in progress isn't.
 
 P pauses, H hurries, B goes back, A asks a regular, R restarts, M mutes, D chooses a day, and ? explains.
 
@@ -41,26 +41,34 @@ Once you've gone back or opened Ask, that try is **helped** until the day starts
 - **A press acts only at the nearest window.** It reclaims the shoe that's in line or set aside there, or else leaves one that you're wearing.
 - **It's ignored in just two cases,** if there's a shoe to leave or reclaim. One is at a window whose stamp you have. The other is during a call there, exactly when walking on would earn the stamp on this pass.
 - Nothing changes once the day is over.
-- No star is earned without all five stamps. A win earns one, a second exactly when no turn was missed or refused, and a third exactly when it's less than four minutes behind the time to beat.
-- Adding a visit to your record does nothing unless it's a win. Then the day gets that visit's stars and time, or the earlier ones where they're better, and no other day changes.
+- No star is earned without all five stamps. An unhelped win earns one, a second exactly when no turn was missed or refused, and a third exactly when it's less than four minutes behind the time to beat.
+- **A helped try never earns more than one star,** and a helped win earns just the first. Going back marks a try as helped, and no press, stroll or step takes the mark away. That opening Ask marks it too is only tested.
+- **Going back gives exactly the day that you had at that stop.** Each stop is kept as it's reached, before any press there, and stays as it was until you go back past it. What a press or a tick does next depends on that day alone, so the same presses give the same day again.
+- Back's stop is the latest before the minute on the clock. The stop that "Go back to" offers is the latest, up to that one, from which the planner finds a plan, or else 9:00.
+- Adding a try to your record does nothing unless it's a win. Then the day gets that try's stars and time, or the earlier ones where they're better, and no other day changes.
 - **The advice says "If you join the line" exactly when** one press while strolling would leave a shoe in that line, and "If you fetch and rejoin" when it would take two. It says "Your place" when a shoe is in the line already, and otherwise "Passing".
 - The time that's forecast for meeting a clerk is never one that has gone by.
 
 The proofs cover site/src/rules and the choice of that heading, and not how the page calls them or shows them. Nor do they say that a call ends, or never panics. Beyond that, the compiler checks just that the loop which moves the clock and saves a win plays no sound, so that a broken speaker can't stop it.
 
+**Checked on every call:** before Ask gives a plan, its steps are played out by the real rules, and then the walk that follows. The time that it gives is when that wins. If it didn't win, Ask would panic rather than give it.
+
 **Only tested:**
 
+- That a regular finds a plan whenever their rules allow one, and that it's the soonest and then has the fewest presses. From random moments of the real days, the planner is compared with a plain second regular, who tries every way of pressing.
+- That asking again after each step never gives a later time, and that the steps and then walking on win at the last time given.
+- That the page after Back is the page that was, and that no old sound plays again.
 - That each neighbor joins once, who's in line at opening, and the details of the log that feeds the news and the chart. Random play on the real days is compared with a plain second version of the game, which works out each press for itself, and the turns' times are compared with plain arithmetic.
-- That every day can be won with an hour to spare, by drops that the estimates approve of. The regular's time comes from a planner that tries one drop on each pass, so it may not be the best possible. On the second Wednesday, better timing beats it by an hour. With one shoe, that planner wins no day.
+- That every day can be won with an hour to spare, by drops that the estimates approve of. The time to beat comes from the same planner as Ask's, so it may not be the best possible. On the second Wednesday, better timing beats it by an hour. With one shoe, that planner wins no day.
 - That folders, parcels and naps take as long as the help says.
 - That a turn which the advice calls good timing is never missed, and one that it rules out is never met. The shoes' cards and the button's "Nearly there" are held to their word in the same way.
 - That the timeline marks your next passes before closing, and says "here now" while you're on the mat.
 - That the clock never runs behind a dialog, which is checked after every step of every page test.
 - That looking at Days or the help, and going back to a day that you have under way, never changes the clock, a line, a shoe or a stamp. Random play with such looks is compared with the same play with pauses.
-- Everything else on the page: what's drawn and said, the clock's pace, the keys, when a sound plays, and that the first day's advice and the buttons are in sight at sizes from 320 by 568 to 1280 by 1024.
+- Everything else on the page: what's drawn and said, the clock's pace, the keys, when a sound plays, and that the buttons and the advice, with or without chalk, are in sight at sizes from 320 by 568 to 1280 by 1024. At 390 by 844, so are the form's five boxes.
 - Saving, from one tab or two. Watching a regular saves nothing. A saved result with impossible stars or a time before opening is left out, and the others are kept.
 
-**Only tried by hand,** in Chromium: the pause when the window loses the focus, and that the day goes on when the browser's audio fails. The pause when the tab is hidden is tested.
+**Only tried by hand,** in Chromium: the pause when the window loses the focus, that the day goes on when the browser's audio fails, and that Ask opens without a wait. It took under 50 ms on four days, both at 9:00 and just before closing, when it has the most stops to try. The pause when the tab is hidden is tested.
 
 **Not checked:** how the sounds sound.
 
@@ -82,13 +90,14 @@ The proofs cover site/src/rules and the choice of that heading, and not how the 
 - If you ask while the clock shows one of a regular's minutes, such as 9:05, they can still press in it, however much of that minute has gone.
 - A regular may press twice in one minute, to take back a shoe and rejoin that line. They may also give up a place that could earn a stamp, if that finishes sooner.
 - "Take the next step" plays the sounds of whatever happened on the way, all at once.
+- On a tall phone, the form's boxes are in one row, and the courtyard is a little smaller to make room.
 - Ask after a lost day only opens the report, so it doesn't make the try a helped one.
 
 ## The code
 
 | In site/src | |
 |-|-|
-| rules/ | The game, with no vars or views. Start at visit.stet. The days are in calendar.stet, and the plain version is in plain_game.tests. |
+| rules/ | The game, with no vars or views. Start at visit.stet. The days are in calendar.stet, going back is in attempt.stet, and Ask's answer is in regular.stet. The plain versions are in plain_game.tests and plain_regular.tests. |
 | play.stet, commands.stet, progress.stet | The state, the frame loop and saving |
 | wording.stet, honest_heading.stet | What the page says about a visit, and the proof of the advice's heading |
 | sound.stet, speaker.stet | The tunes, and the device that plays them |
