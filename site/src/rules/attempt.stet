@@ -44,16 +44,26 @@ pub fn Attempt.tick(edit self) {
 
 // Walks on without a press, until this time or the end of the day.
 pub fn Attempt.stroll_until(edit self, at: Int) {
-  claim @is_helped == old @is_helped
+  claim @is_helped == old @is_helped and keeps_stops(old self, self)
 
-  while @visit.now < at and not @visit.is_over() { @tick() }
+  while @visit.now < at and not @visit.is_over() {
+    invariant keeps_stops(old self, self)
+
+    @tick()
+  }
 }
 
 pub fn Attempt.press_at(edit self, at: Int) {
-  claim @is_helped == old @is_helped
+  claim @is_helped == old @is_helped and keeps_stops(old self, self)
 
   @stroll_until(at)
   @press()
+}
+
+spec fn keeps_stops(before: Attempt, after: Attempt) -> Bool {
+  after.stops.size >= before.stops.size and every number in 0..before.stops.size {
+    identical(after.stops[number], before.stops[number])
+  }
 }
 
 // What comes next depends on the visit alone, so a day that's gone back to plays out as it did.
