@@ -14,7 +14,7 @@ You stroll past the five windows once an hour, which takes 20 seconds. **Press S
 
 Each folder ahead takes about ten minutes. When your shoe reaches the front, the clerk calls for a while, and you have to cross that window's mat before the call ends. So the best wait is a little under a lap, and it pays to join a line while your other shoe is still earning the stamp that it needs.
 
-There are fifteen days, to play in any order. They bring drowsy and brisk clerks, naps, parcels, and Fridays with no estimates. A win without help earns a star, with one more for losing no place, and one for matching a regular's time. You can watch the regular afterward. Your best results are kept in the browser, but a day in progress isn't.
+There are fifteen days, to play in any order. They bring drowsy and brisk clerks, naps, parcels, and Fridays with no estimates. A win without help earns a star, with one more for losing no place, and one for matching a regular's time. You can watch the regular afterward. Your best results are kept in the browser, and so is the day that you're in the middle of.
 
 P pauses, H hurries, B goes back, A asks a regular, R restarts, M mutes, D chooses a day, and ? explains.
 
@@ -29,6 +29,14 @@ Neither does anything at the briefing, after a win or while you watch a regular.
 A regular knows how long everyone will take, but presses only at :05, :17, :29, :41 and :53, so **finer timing may still win** where they couldn't. They leave only shoes that will earn a stamp. They keep a waiting shoe only if it will earn one, and otherwise take it out or fetch it at the first chance. They give the plan that finishes soonest, and then has the fewest presses.
 
 Once you've gone back or opened Ask, that try is **helped** until the day starts afresh. A helped win earns only the first star. Its time is saved as usual, and a better earlier result is kept.
+
+### Keeping your place
+
+Reload, or open the page later, and your day is back as it stood, with no office time gone. It's paused, with Hurry off and no dialog open, and no old sound plays again. Back still reaches its earlier stops, and a helped try is still helped.
+
+Only one day is kept: the one that you played last, in whichever tab. A tab that's already open goes on with its own. A day stops being kept once it's won or lost, or you restart it or choose another. The page then opens at the briefing of the first day that you haven't won, as it does if the kept day can't be read. If the browser won't store the day, the game plays on and says nothing.
+
+**Keeping a day, or failing to, never costs a saved result.**
 
 ## The rules, and how they're checked
 
@@ -92,6 +100,10 @@ The proofs cover site/src/rules and the choice of that heading, and not how the 
 - "Take the next step" plays the sounds of whatever happened on the way, all at once.
 - On a tall phone, the form's boxes are in one row, and the courtyard is a little smaller to make room.
 - Ask after a lost day only opens the report, so it doesn't make the try a helped one.
+- Strolling, pressing, going back and asking count as playing a day, and make it the kept one. Opening a tab, pausing, Hurry, Days, the help and watching a regular don't.
+- Restarting or choosing another day drops the kept day only if it's just as this tab has it. So an old tab can't throw away what you've played since in another.
+- Going back after a lost day puts you in the middle of it again, so it's kept again, even before you carry on.
+- If the browser stops storing partway through a day, what was kept is dropped, so that a reload never gives an earlier moment in place of the one you had.
 
 ## The code
 
