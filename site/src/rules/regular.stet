@@ -17,10 +17,7 @@ pub fn ask(attempt: Attempt) -> Counsel? {
   plan = try quickest_from(attempt.visit)
   var rehearsal = copy attempt
   for at in plan.presses { rehearsal.press_at(at) }
-  steps = rehearsal.visit.log[attempt.visit.log.size..].filter(
-    entry => entry.what is :dropped | :withdrawn | :fetched
-  )
-
+  steps = rehearsal.visit.log[attempt.visit.log.size..].filter(entry => entry.is_press())
   ending = follow(attempt, steps)
   if not ending.is_won() { panic("plain_regular.tests checks that a plan wins") }
   Counsel { steps, done_at: ending.now }

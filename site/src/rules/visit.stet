@@ -23,6 +23,8 @@ pub data Entry { at: Int, what: Happening, desk: Desk, foot: Foot }
 // Whether it's recent enough to be announced.
 pub fn Entry.is_news(self, now: Int) -> Bool { now - @at < 8 * minute }
 
+pub fn Entry.is_press(self) -> Bool { @what is :dropped | :withdrawn | :fetched }
+
 pub type Visit {
   pub readonly office: Office,
   pub readonly now: Int,
