@@ -1,4 +1,5 @@
 // The visit that's on the screen, and the loop that moves it on.
+import ./kept_day
 import ./progress
 import ./rules/attempt { Attempt }
 import ./rules/calendar { days }
@@ -15,9 +16,12 @@ const longest_frame_ms = 250.0
 
 pub type Phase = ready | strolling | paused | over
 
-pub var day_number = progress.current.next_day(days.size)
-pub var attempt = Attempt(days[@day_number].office())
-pub var phase = Phase.ready
+// This is read once, so the tab goes on with its own day whatever another keeps later.
+var resumed = kept_day.load()
+
+pub var day_number = @resumed?.0 else progress.current.next_day(days.size)
+pub var attempt = @resumed?.1 else Attempt(days[@day_number].office())
+pub var phase = if @resumed is none { Phase.ready } else { Phase.paused }
 pub var is_hurrying = false
 
 // While the player watches, the planner does the pressing, and nothing is saved.
@@ -27,7 +31,7 @@ pub var is_watching = false
 pub var tick_share = 0.0
 
 // How many entries of the visit's log have had their sound.
-var announced = 0
+var announced = @attempt.visit.log.size
 
 pub live day = days[@day_number]
 pub live visit = @attempt.visit
@@ -39,7 +43,13 @@ pub live can_get_help = not @is_watching and @phase != :ready and not @visit.is_
 live plan = quickest(@day.office()) else panic("calendar.tests checks that each day has a plan")
 pub live par = @plan.ends_at()
 
+// Every way of playing the day ends with this, since a page that's thrown away gets no warning.
+fn keep_day() {
+  if @is_own_day_under_way { kept_day.keep(@day_number, @attempt) }
+}
+
 pub fn open_day(number: Int) {
+  kept_day.clear()
   @day_number = number
   @attempt = Attempt(days[number].office())
   @phase = :ready
@@ -62,14 +72,19 @@ pub fn go_back(stop: Int) {
   @is_hurrying = false
   @announced = @visit.log.size
   @tick_share = 0.0
+  keep_day()
 }
 
-pub fn mark_helped() { @attempt.mark_helped() }
+pub fn mark_helped() {
+  @attempt.mark_helped()
+  keep_day()
+}
 
 // Strolls on in an instant, and presses once.
 pub fn take_step(at: Int) {
   @attempt.press_at(at)
   @tick_share = 0.0
+  keep_day()
 }
 
 pub fn watch_a_regular() {
@@ -90,6 +105,8 @@ pub fn press() {
     :strolling => @attempt.press()
     :over => return
   }
+
+  keep_day()
 }
 
 pub fn pause() {
@@ -119,7 +136,11 @@ fn play_out_day() {
     last_frame = frame
   }
 
-  if @visit.is_won() and not @is_watching { progress.save_win(@day_number, @attempt, @par) }
+  if not @is_watching {
+    // This comes first, in case the win needs the room.
+    kept_day.clear()
+    if @visit.is_won() { progress.save_win(@day_number, @attempt, @par) }
+  }
 
   @phase = :over
 }
@@ -130,6 +151,7 @@ fn advance(seconds: F64) {
     @tick_share -= 1.0
     if @is_watching and @plan.presses_at(@visit.now) { @attempt.press() }
     @attempt.tick()
+    keep_day()
   }
 }
 

@@ -33,19 +33,11 @@ test "a day that's lost saves nothing" {
   expect tab.has_text(css(".certificate p"), "4 of 5 stamps") and saved_bests(tab).is_empty()
 }
 
-test "a day in progress starts over after a reload" {
-  tab = start_game()
-  tab.press("space")
-  stroll_for(10)
-  tab.reload()
-  expect text(tab, "[role=timer]") == "9:00" and tab.count(css(".walker .sneaker")) == 2
-}
-
 test "a slower win in a second tab keeps the first tab's better one" {
   set_time_limit(180s)
-  (quick, slow) = (start_game(), open_tab("/"))
+  (quick, slow) = (open_game(), open_tab("/"))
   slow.set_frame_rate(5)
-  slow.click("Start strolling")
+  for tab in [quick, slow] { tab.click("Start strolling") }
 
   slow_monday = [5, 17, 101, 113, 209]
   for minutes in 5..=209 by 12 {

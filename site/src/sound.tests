@@ -86,3 +86,17 @@ test "a regular's step sounds what happened on the way, once" with Speaker = Sil
   stroll_to(tab, "10:19")
   expect heard() == [260.0, 260.0, 1568.0, 523.0, 260.0]
 }
+
+test "a reload plays no old sound, and what happens next sounds as usual"
+    with Speaker = SilentSpeaker {} {
+  set_time_limit(120s)
+  tab = open_game()
+  tab.click("Mute")
+  tab.click("Start strolling")
+  press_at(tab, ["9:05", "9:41"])
+  stroll_to(tab, "10:13")
+  tab.reload()
+  tab.click("Carry on")
+  press_at(tab, ["10:17"])
+  expect heard() == [260.0, 260.0, 1568.0, 523.0, 260.0]
+}

@@ -1,0 +1,23 @@
+// The one day in progress that's kept in the browser. It isn't a slot, since an open tab doesn't
+// follow the others, and a day that's dropped has to give back all the room that it took.
+import json
+import ./rules/attempt { Attempt }
+import ./rules/bookmark { Bookmark }
+
+const storage_key = "day"
+
+// The day's number and the try, unless nothing that can be read is kept.
+pub fn load() -> (Int, Attempt)? {
+  bookmark = try stored()
+  (bookmark.day, try bookmark.reopen())
+}
+
+fn stored() -> Bookmark? {
+  json.try_decode<Bookmark>(try Storage.get(:local, storage_key))
+}
+
+pub fn keep(day: Int, attempt: Attempt) {
+  _ = Storage.set(:local, storage_key, json.encode(Bookmark(day, attempt)))
+}
+
+pub fn clear() { _ = Storage.set(:local, storage_key, none) }

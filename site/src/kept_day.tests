@@ -1,0 +1,150 @@
+import test_tabs { BrowserTab, css, open_tab, wait }
+import ./playing {
+  perfect_monday, picture, play_day, press_at, run_out_day, start_day, start_game, stroll_to, text,
+}
+
+with test_tabs
+
+// The page is muted already, since that choice is saved.
+fn another_tab() -> BrowserTab {
+  tab = open_tab("/")
+  tab.set_frame_rate(5)
+  tab
+}
+
+fn standing(tab: BrowserTab) -> Text { text(tab, "[role=timer], .shoes b, .big") }
+
+const first_monday = "Get five stamps before closing"
+const first_tuesday = "Tuesday, week 1"
+
+fn expect_briefing(tab: BrowserTab, heading: Str) {
+  expect text(tab, ".briefing h2") == heading and text(tab, ".big") == "Start strolling"
+  expect text(tab, "[role=timer]") == "9:00" and tab.count(css(".walker .sneaker")) == 2
+}
+
+test "a reload in mid-stroll gives the day back paused, and it can still earn three stars" {
+  set_time_limit(180s)
+  tab = start_game()
+  press_at(tab, ["9:05", "9:41"])
+  stroll_to(tab, "10:13")
+  tab.reload()
+  expect standing(tab) == "10:13 | On your foot | At Records | Carry on"
+  expect tab.count(css(".box.stamped")) == tab.count(css(".box.stamped.desk-photo")) == 1
+
+  tab.click("Carry on")
+  press_at(tab, ["10:17", "10:53", "11:29"])
+  play_day(tab, [])
+  expect text(tab, ".certificate p") == "As of 12:32, the bearer may keep a goat."
+  expect tab.count(css(".merits .earned")) == 3 and tab.count(css(".stint")) == 5
+  tab.reload()
+  expect_briefing(tab, first_tuesday)
+}
+
+test "a tab that's closed comes back with no time gone, Hurry off and no dialog" {
+  set_time_limit(180s)
+  closed = start_game()
+  press_at(closed, ["9:53"])
+  closed.click("Hurry")
+  closed.set_frame_rate(15)
+  stroll_to(closed, "12:00")
+  closed.click("Days")
+  closed.close()
+  wait(1m)
+
+  tab = another_tab()
+  wait(5s)
+  expect standing(tab) == "12:00 | By Notary | On your foot | Carry on"
+  expect tab.attribute("Hurry", "aria-pressed") == "false" and tab.count(css("dialog")) == 0
+  tab.click("Carry on")
+  press_at(tab, ["12:53"])
+  expect text(tab, ".shoes b") == "On your foot | On your foot"
+}
+
+test "a later day is kept through two reloads, and its win goes on its own tile" {
+  set_time_limit(180s)
+  tab = start_day(10)
+  press_at(tab, ["9:05", "9:41"])
+  stroll_to(tab, "10:40")
+  tab.press("p")
+  paused = picture(tab)
+  for _ in 0..2 { tab.reload() }
+  expect picture(tab) == paused and text(tab, "[role=timer]") == "10:40"
+  tab.click("Days")
+  tab.click(css(".day-10"))
+  expect picture(tab) == paused
+  tab.reload()
+  expect picture(tab) == paused
+
+  tab.click("Carry on")
+  press_at(tab, ["11:17", "11:29", "12:53"])
+  play_day(tab, [])
+  tab.press("escape")
+  tab.click("Days")
+  expect tab.count(css(".day-10 .earned")) == 3 and text(tab, ".day-10 .result small") == "1:56"
+  tab.reload()
+  expect_briefing(tab, first_monday)
+}
+
+type Ending = restart | other_day | back_to_opening | closing_time
+
+test "a day that's restarted, left for another or lost is no longer kept" {
+  set_time_limit(180s)
+  tab = start_game()
+  press_at(tab, ["9:05"])
+  stroll_to(tab, "9:30")
+  if each(false, true) {
+    tab.reload()
+    tab.click("Carry on")
+  }
+
+  match each(Ending.restart, :other_day, :back_to_opening, :closing_time) {
+    :restart => tab.press("r")
+    :other_day => {
+      tab.click("Days")
+      tab.click(css(".day-1"))
+    }
+    :back_to_opening => for _ in 0..3 { tab.press("b") }
+    :closing_time => run_out_day(tab)
+  }
+
+  tab.reload()
+  expect_briefing(tab, first_monday)
+}
+
+test "a day is kept from the moment that it starts, and a press from the moment that it's made" {
+  tab = start_game()
+  tab.reload()
+  expect standing(tab) == "9:00 | On your foot | On your foot | Carry on"
+  for _ in 0..2 { tab.press("space") }
+  tab.reload()
+  expect standing(tab) == "9:00 | At Photo | On your foot | Carry on"
+}
+
+test "a kept day that can't be read leaves the page and the record as they'd be without it" {
+  set_time_limit(180s)
+  tab = start_game()
+  play_day(tab, perfect_monday)
+  tab.click("Next day")
+  tab.click("Start strolling")
+  stroll_to(tab, "9:30")
+  tab.press("p")
+  expect tab.stored(:local, "day") is not none
+
+  for nonsense in [
+    "goat",
+    "",
+    "null",
+    "[]",
+    `{"day":1,"now":150}`,
+    `{"day":15,"now":150,"presses":[],"is_helped":false}`,
+    `{"day":1,"now":9223372036854775807,"presses":[],"is_helped":false}`,
+    `{"day":1,"now":150,"presses":[900],"is_helped":false}`,
+  ] {
+    tab.store(:local, "day", nonsense)
+    tab.reload()
+    expect_briefing(tab, first_tuesday)
+  }
+
+  tab.click("Days")
+  expect tab.count(css(".day-0 .earned")) == 3 and text(tab, ".day-0 .result small") == "12:32"
+}
