@@ -20,4 +20,9 @@ pub fn keep(day: Int, attempt: Attempt) {
   _ = Storage.set(:local, storage_key, json.encode(Bookmark(day, attempt)))
 }
 
+// What has been played since in another tab stays kept.
+pub fn give_up(day: Int, attempt: Attempt) {
+  if stored() == Bookmark(day, attempt) { clear() }
+}
+
 pub fn clear() { _ = Storage.set(:local, storage_key, none) }

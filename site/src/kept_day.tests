@@ -148,3 +148,97 @@ test "a kept day that can't be read leaves the page and the record as they'd be 
   tab.click("Days")
   expect tab.count(css(".day-0 .earned")) == 3 and text(tab, ".day-0 .result small") == "12:32"
 }
+
+fn pause_monday_at_half_past() -> BrowserTab {
+  tab = start_game()
+  press_at(tab, ["9:05"])
+  stroll_to(tab, "9:30")
+  tab.press("p")
+  tab
+}
+
+fn pause_tuesday_at_twenty_past(tab: BrowserTab) {
+  tab.click("Days")
+  tab.click(css(".day-1"))
+  tab.click("Start strolling")
+  stroll_to(tab, "9:20")
+  tab.press("p")
+}
+
+// Which day a new tab opens on, and at what time.
+fn opening() -> Text {
+  tab = another_tab()
+  shown = text(tab, "[role=timer], .form h2, .big")
+  tab.close()
+  shown
+}
+
+const kept_tuesday = "9:20 | Application to paint a door blue | Carry on"
+
+test "a new tab opens on the day that was played last, and an open one goes on with its own" {
+  set_time_limit(120s)
+  first = pause_monday_at_half_past()
+  monday = picture(first)
+  second = another_tab()
+  expect standing(second) == "9:30 | At Photo | On your foot | Carry on"
+  pause_tuesday_at_twenty_past(second)
+  expect picture(first) == monday and opening() == kept_tuesday
+
+  first.click("Carry on")
+  stroll_to(first, "9:40")
+  first.press("p")
+  expect opening() == "9:40 | Application to keep a goat | Carry on"
+  expect text(second, "[role=timer], .form h2, .big") == kept_tuesday
+}
+
+test "an old tab that's looked at, restarted or closed leaves the day that was played since" {
+  set_time_limit(120s)
+  old_tab = pause_monday_at_half_past()
+  pause_tuesday_at_twenty_past(another_tab())
+  old_tab.hide()
+  old_tab.show()
+  for key in ["h", "?", "escape", "d", "escape", "r", "r"] {
+    old_tab.press(key)
+    expect opening() == kept_tuesday
+  }
+
+  old_tab.close()
+  expect opening() == kept_tuesday
+}
+
+test "a restart in a second tab drops the day, unless the first has played on" {
+  set_time_limit(120s)
+  (first, second) = (pause_monday_at_half_past(), another_tab())
+  has_played_on = each(false, true)
+  if has_played_on {
+    first.click("Carry on")
+    stroll_to(first, "9:40")
+    first.press("p")
+  }
+
+  second.press("r")
+  expect opening()
+    == if has_played_on {
+      "9:40 | Application to keep a goat | Carry on"
+    } else {
+      "9:00 | Application to keep a goat | Start strolling"
+    }
+}
+
+test "watching a regular keeps nothing, and leaves another tab's day kept" {
+  set_time_limit(180s)
+  watcher = start_game()
+  play_day(watcher, [])
+  watcher.click("Watch a regular")
+  stroll_to(watcher, "9:30")
+  for key in ["p", "space", "p"] { watcher.press(key) }
+  expect opening() == "9:00 | Application to keep a goat | Start strolling"
+
+  pause_tuesday_at_twenty_past(another_tab())
+  for key in ["p", "h"] { watcher.press(key) }
+  stroll_to(watcher, "12:32")
+  wait(2s)
+  expect watcher.count(css(".box.stamped")) == 5
+  watcher.click("Stop watching, and try it")
+  expect opening() == kept_tuesday
+}

@@ -49,7 +49,7 @@ fn keep_day() {
 }
 
 pub fn open_day(number: Int) {
-  kept_day.clear()
+  if @is_own_day_under_way { kept_day.give_up(@day_number, @attempt) }
   @day_number = number
   @attempt = Attempt(days[number].office())
   @phase = :ready
