@@ -16,8 +16,9 @@ fn stored() -> Bookmark? {
   json.try_decode<Bookmark>(try Storage.get(:local, storage_key))
 }
 
+// If the browser refuses, what it has is out of date, and mustn't come back as the player's day.
 pub fn keep(day: Int, attempt: Attempt) {
-  _ = Storage.set(:local, storage_key, json.encode(Bookmark(day, attempt)))
+  if not Storage.set(:local, storage_key, json.encode(Bookmark(day, attempt))) { clear() }
 }
 
 // What has been played since in another tab stays kept.

@@ -1,6 +1,7 @@
 import test_tabs { BrowserTab, css, open_tab, wait }
 import ./playing {
-  perfect_monday, picture, play_day, press_at, run_out_day, start_day, start_game, stroll_to, text,
+  open_game, perfect_monday, picture, play_day, press_at, run_out_day, start_day, start_game,
+  stroll_to, text,
 }
 
 with test_tabs
@@ -241,4 +242,62 @@ test "watching a regular keeps nothing, and leaves another tab's day kept" {
   expect watcher.count(css(".box.stamped")) == 5
   watcher.click("Stop watching, and try it")
   expect opening() == kept_tuesday
+}
+
+test "with storage full, the day plays just as it does with room" {
+  set_time_limit(180s)
+  (full, roomy) = (open_game(), open_game(browser: "other"))
+  full.set_storage_full(true)
+  for tab in [full, roomy] { tab.click("Start strolling") }
+  for time in ["9:05", "9:41", "10:17", "10:53", "11:29"] {
+    press_at(full, [time])
+    roomy.press("space")
+    expect picture(full) == picture(roomy)
+  }
+
+  expect full.stored(:local, "day") is none and roomy.stored(:local, "day") is not none
+  roomy.close()
+  play_day(full, [])
+  expect text(full, ".certificate p") == "As of 12:32, the bearer may keep a goat."
+}
+
+test "if storage fills up partway, a reload doesn't give an earlier moment" {
+  set_time_limit(120s)
+  tab = pause_monday_at_half_past()
+  tab.set_storage_full(true)
+  tab.click("Carry on")
+  stroll_to(tab, "9:40")
+  tab.reload()
+  expect_briefing(tab, first_monday)
+}
+
+// Returns the size of a filler that leaves from 31 to 50 characters. A day that has just begun
+// takes 51, and Chromium holds about 5 MiB.
+fn fill_until_day_is_refused(tab: BrowserTab) -> Int {
+  var size = 5 * 1024 * 1024 - 400
+  loop {
+    tab.store(:local, "filler", "x".repeat(size))
+    tab.press("space")
+    is_refused = tab.stored(:local, "day") is none
+    tab.press("r")
+    if is_refused { return size }
+    size += 20
+  }
+}
+
+test "a kept day never takes the room that its win needs" {
+  set_time_limit(180s)
+  tab = open_game()
+
+  // This moves the test to Chromium, since the simulated browser has no quota.
+  _ = tab.bounding_box(css(".big"))
+
+  // There's room for the 72 characters of this day, or the 52 of its record, but not both.
+  tab.store(:local, "filler", "x".repeat(fill_until_day_is_refused(tab) - 50))
+  tab.click("Start strolling")
+  press_at(tab, ["9:05", "9:41", "10:17", "10:53", "11:29"])
+  stroll_to(tab, "12:30")
+  expect tab.stored(:local, "day") is not none
+  play_day(tab, [])
+  expect tab.stored(:local, "record") == `{"bests":[[0,{"stars":3,"finished_at":1060}]]}`
 }
