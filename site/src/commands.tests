@@ -90,6 +90,12 @@ test "the help explains Back, Ask and what they cost" {
   }
 }
 
+test "the help says that the day is kept" {
+  tab = open_game()
+  tab.click("Help")
+  expect tab.has_text(css("dialog p"), "The day that you’re in the middle of is kept")
+}
+
 test "a pause stops the clock, and carrying on leaves no shoe" {
   tab = start_game()
   wait(2300ms)

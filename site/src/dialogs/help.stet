@@ -46,6 +46,7 @@ pub view Help() {
       "time is saved as usual, and a better earlier result is kept. There’s no help at the "
       "briefing, after a win or while you watch a regular."
     </p>
+    <p>"The day that you’re in the middle of is kept, even if you reload or close the page."</p>
     <shortcuts.Sheet class="keys" commands={commands.all}/>
     <footer><button class="primary" on.click={commands.close_overlay()}>"Got it"</button></footer>
   </Dialog>
