@@ -1,3 +1,4 @@
+import random
 import test_tabs { BrowserTab, css, open_tab, wait }
 import ./playing {
   open_game, perfect_monday, picture, play_day, press_at, run_out_day, start_day, start_game,
@@ -300,4 +301,62 @@ test "a kept day never takes the room that its win needs" {
   expect tab.stored(:local, "day") is not none
   play_day(tab, [])
   expect tab.stored(:local, "record") == `{"bests":[[0,{"stars":3,"finished_at":1060}]]}`
+}
+
+test "a reload doesn't wash off help, even with Ask still open" {
+  set_time_limit(180s)
+  tab = pause_monday_at_half_past()
+  tab.press(each("a", "b"))
+  tab.reload()
+  expect text(tab, ".helped") == "With help: one star" and tab.count(css("dialog")) == 0
+  tab.click("Carry on")
+  press_at(tab, ["9:41", "10:17", "10:53", "11:29"])
+  play_day(tab, [])
+  expect tab.stored(:local, "record") == `{"bests":[[0,{"stars":1,"finished_at":1060}]]}`
+}
+
+test "Back reaches the stops from before a reload, and what it forgets stays forgotten" {
+  set_time_limit(120s)
+  tab = start_game()
+  press_at(tab, ["9:05", "9:41"])
+  stroll_to(tab, "10:13")
+  tab.reload()
+  for _ in 0..4 { tab.press("b") }
+  expect standing(tab) == "9:36 | At Photo | On your foot | Carry on"
+  tab.reload()
+  expect standing(tab) == "9:36 | At Photo | On your foot | Carry on"
+}
+
+test "a regular's step is kept" {
+  tab = start_game()
+  tab.press("a")
+  tab.click("Take the next step")
+  tab.reload()
+  expect standing(tab) == "9:05 | At Photo | On your foot | Carry on"
+}
+
+test "a lost day is kept again once the player goes back into it" {
+  set_time_limit(120s)
+  tab = start_game()
+  play_day(tab, [])
+  tab.click("Go back to 10:12")
+  tab.reload()
+  expect text(tab, "[role=timer], .big") == "10:12 | Carry on"
+  expect text(tab, ".helped") == "With help: one star"
+}
+
+// At five frames a second, each frame is a whole number of ticks, so the two tabs keep in step.
+test "a reload does just what a pause does, at any moment of random play" {
+  set_time_limit(180s)
+  day = each(2, 8, 14)
+  var rng = random.new(day)
+  (reloader, pauser) = (start_day(day), start_day(day, browser: "other"))
+  for round in 0..8 {
+    wait(200ms * rng.between(1, 60))
+    for key in if round == 5 { ["space", "b"] } else { ["space", "p"] } { pauser.press(key) }
+    for key in if round == 5 { ["space", "b"] } else { ["space", "h"] } { reloader.press(key) }
+    reloader.reload()
+    expect picture(reloader) == picture(pauser)
+    for tab in [reloader, pauser] { tab.click("Carry on") }
+  }
 }
