@@ -143,6 +143,9 @@ pub fn Visit.press(edit self) {
   // A place that's given up on purpose doesn't count as lost.
   claim losses(self) == losses(old self)
 
+  // The log has every press that changes anything.
+  claim identical(self, old self) or presses(self) == presses(old self) + [@now]
+
   // Nothing happens at any other window, so a shoe can't be fetched from afar.
   claim every other: Desk {
     other == nearest(@now) or @line(other) == (old self).line(other)
@@ -230,6 +233,7 @@ pub fn Visit.tick(edit self) {
   // The log counts a loss for each shoe that leaves its line without the stamp, and no other.
   claim losses(self) == losses(old self) + newly_lost(old self, self)
 
+  claim presses(self) == presses(old self)
   claim identical(@office, old @office)
   claim if old @is_over() { identical(self, old self) }
 
@@ -294,6 +298,10 @@ pub spec fn losses(visit: Visit) -> Int {
   visit.log.count(entry => entry.what == :missed or entry.what == :turned_away)
 }
 
+pub spec fn presses(visit: Visit) -> [Int] {
+  visit.log.filter(entry => entry.is_press()).map(entry => entry.at)
+}
+
 spec fn newly_lost(before: Visit, after: Visit) -> Int {
   loss(before, after, :left) + loss(before, after, :right)
 }
@@ -324,6 +332,7 @@ fn Visit.step_up(edit self, desk: Desk) {
   }
 
   claim losses(self) == losses(old self) + newly_lost(old self, self)
+  claim presses(self) == presses(old self)
 
   foot = @line(desk).called() else return
   @put_on(foot)
@@ -341,12 +350,14 @@ fn Visit.serve_lines(edit self) {
   claim every desk: Desk { is_served_once(old self, self, desk, false) }
   claim @stamps == old @stamps and @now == old @now and identical(@office, old @office)
   claim losses(self) == losses(old self) + newly_lost(old self, self)
+  claim presses(self) == presses(old self)
 
   for done, desk in Desk.all {
     invariant every foot: Foot { @spot(foot) == spot_after_serving(old self, foot, done) }
     invariant every later in done..5 { identical(@lines[later], old @lines[later]) }
     invariant every later in done..5 { @admitted[later] == old @admitted[later] }
     invariant losses(self) == losses(old self) + newly_lost(old self, self)
+    invariant presses(self) == presses(old self)
     invariant every served: Desk {
       if Int(served) < done { is_served_once(old self, self, served, false) }
     }
