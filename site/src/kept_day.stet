@@ -18,12 +18,23 @@ fn stored() -> Bookmark? {
 
 // If the browser refuses, what it has is out of date, and mustn't come back as the player's day.
 pub fn keep(day: Int, attempt: Attempt) {
+  claim before Storage.set(_, key, _) { key == "day" }
+  claim before Storage.set(_, _, value) {
+    if value is some(text) { json.try_decode<Bookmark>(text) == Bookmark(day, attempt) }
+  }
+
   if not Storage.set(:local, storage_key, json.encode(Bookmark(day, attempt))) { clear() }
 }
 
 // What has been played since in another tab stays kept.
 pub fn give_up(day: Int, attempt: Attempt) {
+  claim before Storage.set(_, key, _) { key == "day" }
+
   if stored() == Bookmark(day, attempt) { clear() }
 }
 
-pub fn clear() { _ = Storage.set(:local, storage_key, none) }
+pub fn clear() {
+  claim before Storage.set(_, key, value) { key == "day" and value is none }
+
+  _ = Storage.set(:local, storage_key, none)
+}
