@@ -38,9 +38,7 @@ pub fn Attempt.press(edit self) {
   claim identical(some(@visit), pressed(old @visit))
   claim identical(@stops, old @stops) and @is_helped == old @is_helped
 
-  spec before = @visit
   @visit.press()
-  proof press_keeps_replayable(before, @visit)
 }
 
 pub fn Attempt.tick(edit self) {
@@ -65,6 +63,7 @@ pub fn Attempt.stroll_until(edit self, at: Int) {
   claim identical(some(@visit), strolled(old @visit, at))
 
   while @visit.now < at and not @visit.is_over() {
+    // A stroll only adds stops, and what's left of it ends where the whole of it would.
     invariant keeps_stops(old self, self)
     invariant identical(strolled(@visit, at), strolled(old @visit, at))
 

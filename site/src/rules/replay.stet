@@ -49,15 +49,6 @@ proof fn earlier_twice(times: [Int], first: Int, second: Int) {
   if times.size > 0 { earlier_twice(times[..times.size - 1], first, second) }
 }
 
-proof fn press_keeps_replayable(before: Visit, after: Visit) {
-  require before.is_won() or is_replayable(before)
-  require identical(pressed(before), some(after))
-
-  claim after.is_won() or is_replayable(after)
-
-  prove (presses(before) + [before.now])[..presses(before).size] == presses(before)
-}
-
 proof fn tick_keeps_replayable(before: Visit, after: Visit) {
   require before.is_won() or is_replayable(before)
   require identical(ticked(before), some(after))
@@ -87,6 +78,4 @@ pub proof fn same_presses_same_try(one: Attempt, other: Attempt) {
   require identical(one.visit, other.visit) and one.is_helped == other.is_helped
 
   claim identical(one, other)
-
-  prove every number in 0..one.stops.size { identical(one.stops[number], other.stops[number]) }
 }
