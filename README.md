@@ -53,11 +53,13 @@ Only one day is kept: the one that you played last, in whichever tab. A tab that
 - **A helped try never earns more than one star,** and a helped win earns just the first. Going back marks a try as helped, and no press, stroll or step takes the mark away. That opening Ask marks it too is only tested.
 - **Going back gives exactly the day that you had at that stop.** Each stop is kept as it's reached, before any press there, and stays as it was until you go back past it. What a press or a tick does next depends on that day alone, so the same presses give the same day again.
 - Back's stop is the latest before the minute on the clock. The stop that "Go back to" offers is the latest, up to that one, from which the planner finds a plan, or else 9:00.
+- **A kept day comes back whole.** What's kept is the day's number, the time, your presses and whether you had help. For any try that's under way on one of the fifteen days, that gives back the very same try: its lines, shoes, stamps, log, stops and help. So the same presses from there earn the same stamps at the same times. Anything that no such try could have left is refused.
+- **Keeping or dropping a day writes only to the day's own key,** and so never over your results. The text that's written reads back as what was kept.
 - Adding a try to your record does nothing unless it's a win. Then the day gets that try's stars and time, or the earlier ones where they're better, and no other day changes.
 - **The advice says "If you join the line" exactly when** one press while strolling would leave a shoe in that line, and "If you fetch and rejoin" when it would take two. It says "Your place" when a shoe is in the line already, and otherwise "Passing".
 - The time that's forecast for meeting a clerk is never one that has gone by.
 
-The proofs cover site/src/rules and the choice of that heading, and not how the page calls them or shows them. Nor do they say that a call ends, or never panics. Beyond that, the compiler checks just that the loop which moves the clock and saves a win plays no sound, so that a broken speaker can't stop it.
+The proofs cover site/src/rules, the choice of that heading and what kept_day.stet writes, and not how the page calls them or shows them. Nor do they say that a call ends, or never panics. Beyond that, the compiler checks just that the loop which moves the clock and saves a win plays no sound, so that a broken speaker can't stop it.
 
 **Checked on every call:** before Ask gives a plan, its steps are played out by the real rules, and then the walk that follows. The time that it gives is when that wins. If it didn't win, Ask would panic rather than give it.
 
@@ -66,6 +68,8 @@ The proofs cover site/src/rules and the choice of that heading, and not how the 
 - That a regular finds a plan whenever their rules allow one, and that it's the soonest and then has the fewest presses. From random moments of the real days, the planner is compared with a plain second regular, who tries every way of pressing.
 - That asking again after each step never gives a later time, and that the steps and then walking on win at the last time given.
 - That the page after Back is the page that was, and that no old sound plays again.
+- When the page keeps a day and drops it, from one tab or several, and that it opens on that day paused and silent. Random play with reloads is compared with the same play with pauses.
+- That a kept day which can't be read, or storage that's full, changes nothing else. That a kept day never takes the room that a win needs is tested against Chromium's real quota.
 - That each neighbor joins once, who's in line at opening, and the details of the log that feeds the news and the chart. Random play on the real days is compared with a plain second version of the game, which works out each press for itself, and the turns' times are compared with plain arithmetic.
 - That every day can be won with an hour to spare, by drops that the estimates approve of. The time to beat comes from the same planner as Ask's, so it may not be the best possible. On the second Wednesday, better timing beats it by an hour. With one shoe, that planner wins no day.
 - That folders, parcels and naps take as long as the help says.
@@ -76,9 +80,9 @@ The proofs cover site/src/rules and the choice of that heading, and not how the 
 - Everything else on the page: what's drawn and said, the clock's pace, the keys, when a sound plays, and that the buttons and the advice, with or without chalk, are in sight at sizes from 320 by 568 to 1280 by 1024. At 390 by 844, so are the form's five boxes.
 - Saving, from one tab or two. Watching a regular saves nothing. A saved result with impossible stars or a time before opening is left out, and the others are kept.
 
-**Only tried by hand,** in Chromium: the pause when the window loses the focus, that the day goes on when the browser's audio fails, and that Ask opens without a wait. It took under 50 ms on four days, both at 9:00 and just before closing, when it has the most stops to try. The pause when the tab is hidden is tested.
+**Only tried by hand,** in Chromium: the pause when the window loses the focus, that the day goes on when the browser's audio fails, and that Ask opens without a wait. It took under 50 ms on four days, both at 9:00 and just before closing, when it has the most stops to try. The pause when the tab is hidden is tested. The day is saved on every tick, and with 4,200 presses kept the page still opened in under 150 ms and hurried at 60 frames a second.
 
-**Not checked:** how the sounds sound.
+**Not checked:** how the sounds sound, and a real phone throwing the page away. If the whole browser is killed, it may lose its last minute of saves.
 
 ## Choices that the brief left open
 
@@ -109,8 +113,8 @@ The proofs cover site/src/rules and the choice of that heading, and not how the 
 
 | In site/src | |
 |-|-|
-| rules/ | The game, with no vars or views. Start at visit.stet. The days are in calendar.stet, going back is in attempt.stet, and Ask's answer is in regular.stet. The plain versions are in plain_game.tests and plain_regular.tests. |
-| play.stet, commands.stet, progress.stet | The state, the frame loop and saving |
+| rules/ | The game, with no vars or views. Start at visit.stet. The days are in calendar.stet, going back is in attempt.stet, Ask's answer is in regular.stet, and what's kept of a day is in bookmark.stet, with its proof in replay.stet. The plain versions are in plain_game.tests and plain_regular.tests. |
+| play.stet, commands.stet, progress.stet, kept_day.stet | The state, the frame loop and saving |
 | wording.stet, honest_heading.stet | What the page says about a visit, and the proof of the advice's heading |
 | sound.stet, speaker.stet | The tunes, and the device that plays them |
 | scene/ | The courtyard |
