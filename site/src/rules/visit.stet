@@ -251,6 +251,11 @@ pub fn Visit.tick(edit self) {
   spec midway = self
   @serve_lines()
 
+  // A meeting moves only the called shoe, and doesn't change whether the other's turn runs out.
+  prove every foot: Foot {
+    spot_after_serving(midway, foot, 5) == spot_after_tick(old self, foot)
+  }
+
   // A place may be lost at the counter or by running out, but not both.
   prove every foot: Foot {
     loss(old self, self, foot) == loss(old self, midway, foot) + loss(midway, self, foot)
