@@ -36,7 +36,7 @@ Reload, or open the page later, and your day is back as it stood, with no office
 
 Only one day is kept: the one that you played last, in whichever tab. A tab that's already open goes on with its own. A day stops being kept once it's won or lost, or you restart it or choose another. The page then opens at the briefing of the first day that you haven't won, as it does if the kept day can't be read. If the browser won't store the day, the game plays on and says nothing.
 
-**Keeping a day, or failing to, never costs a saved result.**
+**Keeping a day, or failing to, never costs a saved result.** That rule fails today in one case: if the whole browser is killed within a minute of a win, the win can be lost (REVIEWS.md).
 
 ## The rules, and how they're checked
 
@@ -47,19 +47,19 @@ Only one day is kept: the one that you played last, in whichever tab. A tab that
 - **A clerk stamps your form exactly when** you're on the mat, during your turn, with the required stamps, before closing. A press never gives a stamp, and nothing takes one away. Each line is the nearest for twelve minutes of every hour, and its mat takes the last four.
 - **Otherwise the place is lost.** If you meet the clerk without the stamps, the shoe goes back on your foot. If your turn runs out, it's set aside on that very tick.
 - **A press acts only at the nearest window.** It reclaims the shoe that's in line or set aside there, or else leaves one that you're wearing.
-- **It's ignored in just two cases,** if there's a shoe to leave or reclaim. One is at a window whose stamp you have. The other is during a call there, exactly when walking on would earn the stamp on this pass.
+- **A press is ignored in just two cases,** if there's a shoe to leave or reclaim: you have the nearest window's stamp already, or its clerk is calling you and walking on would earn the stamp on this pass.
 - Nothing changes once the day is over.
 - No star is earned without all five stamps. An unhelped win earns one, a second exactly when no turn was missed or refused, and a third exactly when it's less than four minutes behind the time to beat.
-- **A helped try never earns more than one star,** and a helped win earns just the first. Going back marks a try as helped, and no press, stroll or step takes the mark away. That opening Ask marks it too is only tested.
+- **A helped try never earns more than one star,** and a helped win earns just the first. Going back to any stop after 9:00 marks a try as helped, and no press, stroll or step takes the mark away. That opening Ask marks it too is only tested.
 - **Going back gives exactly the day that you had at that stop.** Each stop is kept as it's reached, before any press there, and stays as it was until you go back past it. What a press or a tick does next depends on that day alone, so the same presses give the same day again.
-- Back's stop is the latest before the minute on the clock. The stop that "Go back to" offers is the latest, up to that one, from which the planner finds a plan, or else 9:00.
-- **A kept day comes back whole.** What's kept is the day's number, the time, your presses and whether you had help. For any try that's under way on one of the fifteen days, that gives back the very same try: its lines, shoes, stamps, log, stops and help. So the same presses from there earn the same stamps at the same times. Anything that no such try could have left is refused.
-- **Keeping or dropping a day writes only to the day's own key,** and so never over your results. The text that's written reads back as what was kept.
+- Back's stop is the latest before the minute on the clock. "Go back to" offers the latest stop that Back could reach from which a regular finds a plan, or else 9:00.
+- **A kept day comes back whole.** What's kept is the day's number, the time, your presses and whether you had help. For any try that's under way on one of the fifteen days, those four rebuild the very same lines, shoes, stamps, stops and help. So the same presses from there earn the same stamps at the same times. Anything that real play couldn't have left is refused. That the page does save your latest moment, and loads it again, is only tested.
+- **Keeping or dropping a day never overwrites your results.** It writes only to the day's own place in the browser's storage, and what it writes reads back as that day. That's all that's proved of "never costs a saved result".
 - Adding a try to your record does nothing unless it's a win. Then the day gets that try's stars and time, or the earlier ones where they're better, and no other day changes.
 - **The advice says "If you join the line" exactly when** one press while strolling would leave a shoe in that line, and "If you fetch and rejoin" when it would take two. It says "Your place" when a shoe is in the line already, and otherwise "Passing".
 - The time that's forecast for meeting a clerk is never one that has gone by.
 
-The proofs cover site/src/rules, the choice of that heading and what kept_day.stet writes, and not how the page calls them or shows them. Nor do they say that a call ends, or never panics. Beyond that, the compiler checks just that the loop which moves the clock and saves a win plays no sound, so that a broken speaker can't stop it.
+These proofs are about the rules, and not about how the page uses them or shows them. They don't say that the estimates, a regular's plan or the time to beat are right, or that the code never hangs or panics. The compiler also checks that the loop which moves the clock and saves a win plays no sound, so that a broken speaker can't stop it.
 
 **Checked on every call:** before Ask gives a plan, its steps are played out by the real rules, and then the walk that follows. The time that it gives is when that wins. If it didn't win, Ask would panic rather than give it.
 
@@ -82,7 +82,7 @@ The proofs cover site/src/rules, the choice of that heading and what kept_day.st
 
 **Only tried by hand,** in Chromium: the pause when the window loses the focus, that the day goes on when the browser's audio fails, and that Ask opens without a wait. It took under 50 ms on four days, both at 9:00 and just before closing, when it has the most stops to try. The pause when the tab is hidden is tested. The day is saved on every tick, and with 4,200 presses kept the page still opened in under 150 ms and hurried at 60 frames a second.
 
-**Not checked:** how the sounds sound, and a real phone throwing the page away. If the whole browser is killed, it may lose its last minute of saves.
+**Not checked:** how the sounds sound, and a real phone throwing the page away. If the whole browser is killed, it may lose its last minute of saves, so the day can come back at an earlier time.
 
 ## Choices that the brief left open
 
