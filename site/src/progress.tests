@@ -1,6 +1,8 @@
 import json
-import test_tabs { BrowserTab, css, open_tab }
+import random
+import test_tabs { BrowserTab, css, open_tab, wait }
 import ./playing { open_game, perfect_monday, play_day, start_game, stroll_for, text }
+import ./rules/bookmark { Bookmark }
 import ./rules/calendar { days }
 import ./rules/clock { minute, time_of_day }
 import ./rules/planner { quickest }
@@ -65,4 +67,64 @@ test "a win keeps one that another tab saved while this one was frozen" {
   tab.store(:local, "record", `{"bests":[[5,{"stars":2,"finished_at":1500}]]}`, is_heard: false)
   play_day(tab, perfect_monday)
   expect saved_bests(tab) == ["day 5: 2 stars, 2:00", "day 0: 3 stars, 12:32"]
+}
+
+// What's kept of a day that's played as a regular would, one minute before it's won.
+fn nearly_won(day: Int, is_helped: Bool) -> Bookmark {
+  plan = quickest(days[day].office()) else panic("there's no plan")
+  Bookmark { day, now: plan.ends_at() - minute, presses: plan.presses, is_helped }
+}
+
+fn open_on(tab: BrowserTab, bookmark: Bookmark) {
+  tab.store(:local, "day", json.encode(bookmark))
+  tab.reload()
+  tab.set_frame_rate(5)
+}
+
+fn local_storage(tab: BrowserTab) -> Map<Text, Text?> {
+  Map.of(tab.stored_keys(:local), key => (key, tab.stored(:local, key)))
+}
+
+// A killed browser has its files, but its local storage is as it was when that last reached the
+// disk. slow/killed_browser.py kills a real one.
+fn reopen_after_kill(tab: BrowserTab, on_disk: Map<Text, Text?>) {
+  for key in tab.stored_keys(:local) { tab.store(:local, key, none, is_heard: false) }
+  for key, value in on_disk { tab.store(:local, key, value, is_heard: false) }
+  tab.reload()
+}
+
+type Event = win | reach_disk | reload | kill
+
+test "every win is still there after a kill, however long ago storage reached the disk" {
+  set_time_limit(120s)
+  var rng = random.new(each(1, 2, 3))
+  var events = Event.all.flat_map(event => [event; 4])
+  rng.shuffle(edit events)
+
+  tab = open_game()
+  var on_disk = local_storage(tab), stars = [0, 0, 0]
+  for event in events + [Event.kill] {
+    match event {
+      :win => {
+        (day, is_helped) = (rng.below(stars.size), rng.below(2) == 0)
+        open_on(tab, nearly_won(day, is_helped))
+        tab.click("Carry on")
+        wait(10s)
+        tab.press("escape")
+        stars[day] = max(stars[day], if is_helped { 1 } else { 3 })
+      }
+      :reach_disk => on_disk = local_storage(tab)
+      :reload => tab.reload()
+      :kill => reopen_after_kill(tab, on_disk)
+    }
+
+    tab.click("Days")
+    for day, earned in stars {
+      expect tab.count(css(".day-{day} .earned")) == earned
+      expect text(tab, ".day-{day} .result small")
+        == if earned == 0 { "" } else { time_of_day(nearly_won(day, false).now + minute) }
+    }
+
+    tab.click("Close")
+  }
 }
