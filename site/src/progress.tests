@@ -1,6 +1,6 @@
 import json
 import random
-import test_tabs { BrowserTab, css, open_tab, wait }
+import test_tabs { BrowserTab, css, open_blank_tab, open_tab, wait }
 import ./playing { open_game, perfect_monday, play_day, start_game, stroll_for, text }
 import ./rules/bookmark { Bookmark }
 import ./rules/calendar { days }
@@ -127,4 +127,46 @@ test "every win is still there after a kill, however long ago storage reached th
 
     tab.click("Close")
   }
+}
+
+test "wins in two tabs at the same moment both outlast a kill" {
+  (first, second) = (open_game(), open_tab("/"))
+  on_disk = local_storage(first)
+  open_on(first, nearly_won(0, false))
+  open_on(second, nearly_won(1, true))
+  for tab in [first, second] { tab.click("Carry on") }
+  wait(10s)
+  second.close()
+  reopen_after_kill(first, on_disk)
+  expect saved_bests(first).sorted() == ["day 0: 3 stars, 12:32", "day 1: 1 stars, 1:20"]
+}
+
+test "a win outlasts a kill even if the record can't be read, or there's no room to mend it" {
+  tab = open_game()
+  is_full = each(false, true)
+  tab.store(:local, "record", "goat")
+  open_on(tab, nearly_won(0, false))
+  on_disk = local_storage(tab)
+  tab.click("Carry on")
+  wait(10s)
+  tab.store_file("win/damaged", "goat")
+  tab.close()
+
+  reopened = open_blank_tab()
+  for key, value in on_disk { reopened.store(:local, key, value) }
+  reopened.set_storage_full(is_full)
+  reopened.visit("/")
+  reopened.press("d")
+  expect text(reopened, ".tally") == "You have 1 of 15 permits, and 3 of 45 stars."
+}
+
+test "a record and a kept day from before there were receipts are read" {
+  tab = open_blank_tab()
+  tab.store(:local, "record", `{"bests":[[0,{"stars":3,"finished_at":1060}]]}`)
+  tab.store(:local, "day", `{"day":0,"now":366,"presses":[27,207],"is_helped":false}`)
+  tab.visit("/")
+  expect text(tab, "[role=timer], .form h2, .big")
+    == "10:13 | Application to keep a goat | Carry on"
+  tab.click("Days")
+  expect text(tab, ".tally") == "You have 1 of 15 permits, and 3 of 45 stars."
 }

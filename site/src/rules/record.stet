@@ -42,6 +42,21 @@ pub fn Record.add_attempt(edit self, day: Int, attempt: Attempt, par: Int) {
   }
 }
 
+pub fn Record.add_all(edit self, other: Record) {
+  // No result of either record is lost or made worse.
+  claim every day, best in old @bests { has_as_good(self, day, best) }
+  claim every day, best in other.bests { has_as_good(self, day, best) }
+
+  // Every star and time is one that either had for that day.
+  claim every day, best in @bests {
+    ((old @bests).get(day)?.stars == best.stars or other.bests.get(day)?.stars == best.stars)
+      and ((old @bests).get(day)?.finished_at == best.finished_at
+        or other.bests.get(day)?.finished_at == best.finished_at)
+  }
+
+  for day, best in other.bests { @add_win(day, best) }
+}
+
 fn Record.add_win(edit self, day: Int, win: Best) {
   claim @bests.get(day) is some(best) and is_as_good(best, win)
 
@@ -66,6 +81,10 @@ fn Record.add_win(edit self, day: Int, win: Best) {
 
 spec fn is_as_good(one: Best, other: Best) -> Bool {
   one.stars >= other.stars and one.finished_at <= other.finished_at
+}
+
+spec fn has_as_good(record: Record, day: Int, win: Best) -> Bool {
+  record.bests.get(day) is some(best) and is_as_good(best, win)
 }
 
 // The first day that hasn't been won, or the last day if they all have.
