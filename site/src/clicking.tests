@@ -1,15 +1,20 @@
 // Presses by mouse and by touch. These run in Chromium, since they depend on what's under the
 // pointer.
+import random
 import test_tabs { BoundingBox, BrowserTab, css, wait }
-import ./playing { press_at, start_game, stroll_to, text }
+import ./playing { open_game, open_on, press_at, start_game, stroll_to, text }
+import ./rules/bookmark { Bookmark }
 
 with test_tabs
+
+fn middle(box: BoundingBox) -> BoundingBox {
+  BoundingBox { x: box.x + box.width / 2.0, y: box.y + box.height / 2.0, width: 1.0, height: 1.0 }
+}
 
 // Points at whatever is drawn in the middle of this box, which lies in the courtyard.
 fn point_at_middle(tab: BrowserTab, box: BoundingBox) {
   stage = tab.bounding_box(css(".stage"))
-  (x, y) = (box.x + box.width / 2.0, box.y + box.height / 2.0)
-  tab.point_at(css(".stage"), x - stage.x, y - stage.y)
+  tab.point_at(css(".stage"), middle(box).x - stage.x, middle(box).y - stage.y)
 }
 
 test "a click on the news leaves a shoe, even if the news goes during it" {
@@ -23,6 +28,41 @@ test "a click on the news leaves a shoe, even if the news goes during it" {
   expect text(tab, ".news span") == ""
   tab.pointer_up()
   expect text(tab, ".shoes b") == "At Tax | At Records"
+}
+
+fn drawn(tab: BrowserTab) -> List<BoundingBox> {
+  stage = tab.bounding_box(css(".stage"))
+  shapes = css(".stage :is(circle, ellipse, path, rect, text, span, p):not(defs *)")
+  tab.bounding_boxes(shapes).filter(box => middle(box).overlaps(stage))
+}
+
+// Restarting takes away or moves all that a day has put in the courtyard. One press then starts the
+// stroll, and a second would leave a shoe.
+test "a click on the courtyard is one press, whatever appears, moves or goes under it" {
+  set_time_limit(180s)
+
+  // These have a stamp that has just landed, and a shoe that has just been set aside.
+  busy = each(
+    Bookmark { day: 0, now: 345, presses: [25, 205], is_helped: true },
+    Bookmark { day: 0, now: 885, presses: [265], is_helped: false },
+  )
+  tab = open_game()
+  morning = drawn(tab)
+  open_on(tab, busy)
+  later = drawn(tab)
+  var changing =
+    later.filter(box => not morning.has(box)) + morning.filter(box => not later.has(box))
+  var rng = random.new(busy.now)
+  rng.shuffle(edit changing)
+
+  for box in changing[..20] + tab.bounding_boxes(css(".stage .needs .emblem")) {
+    open_on(tab, busy)
+    point_at_middle(tab, box)
+    tab.pointer_down()
+    tab.press("r")
+    tab.pointer_up()
+    expect text(tab, ".shoes b, .big") == "On your foot | On your foot | Leave a shoe at Photo"
+  }
 }
 
 test "a right click on the courtyard is no press, and a tap is just one" {

@@ -2,7 +2,9 @@
 //
 // There, clerks wait for 45 minutes, and the office closes at 4:00. Health needs Tax and Records,
 // and Notary needs Photo and Tax. The player reaches the five mats at :08, :20, :32, :44 and :56.
+import json
 import test_tabs { BrowserTab, becomes_true, css, open_tab, wait }
+import ./rules/bookmark { Bookmark }
 
 // A test that makes a sound has to move to Chromium, which is slower, so this mutes the page.
 pub fn open_game(browser: Str = "tab") -> BrowserTab {
@@ -25,6 +27,13 @@ pub fn start_day(number: Int, browser: Str = "tab") -> BrowserTab {
   tab.click(css(".day-{number}"))
   tab.click("Start strolling")
   tab
+}
+
+// Reloads with this as the kept day.
+pub fn open_on(tab: BrowserTab, bookmark: Bookmark) {
+  tab.store(:local, "day", json.encode(bookmark))
+  tab.reload()
+  tab.set_frame_rate(5)
 }
 
 pub fn text(tab: BrowserTab, selector: Str) -> Text { tab.texts(css(selector)).join(" | ") }

@@ -1,7 +1,7 @@
 import json
 import random
 import test_tabs { BrowserTab, css, open_blank_tab, open_tab, wait }
-import ./playing { open_game, perfect_monday, play_day, start_game, stroll_for, text }
+import ./playing { open_game, open_on, perfect_monday, play_day, start_game, stroll_for, text }
 import ./rules/bookmark { Bookmark }
 import ./rules/calendar { days }
 import ./rules/clock { minute, time_of_day }
@@ -73,12 +73,6 @@ test "a win keeps one that another tab saved while this one was frozen" {
 fn nearly_won(day: Int, is_helped: Bool) -> Bookmark {
   plan = quickest(days[day].office()) else panic("there's no plan")
   Bookmark { day, now: plan.ends_at() - minute, presses: plan.presses, is_helped }
-}
-
-fn open_on(tab: BrowserTab, bookmark: Bookmark) {
-  tab.store(:local, "day", json.encode(bookmark))
-  tab.reload()
-  tab.set_frame_rate(5)
 }
 
 fn local_storage(tab: BrowserTab) -> Map<Text, Text?> {
