@@ -8,6 +8,11 @@ main { display: grid; grid-template-columns: minmax(0, 1fr) 24rem; height: 100dv
   -webkit-tap-highlight-color: transparent;
 }
 
+/* A browser drops a click if the element that it began on has gone, so the stage takes the pointer
+   itself. The kiosks' emblems are there all day, and need it to show their names. */
+.stage > :global(*) { pointer-events: none; }
+.stage :global(.kiosk .emblem) { pointer-events: auto; }
+
 /* The tag goes in the sky, so that nothing has to make room for it. */
 .stage :global(.helped) { position: absolute; top: 0.2rem; right: 0.3rem; font-size: min(1rem, 3.2vmin); }
 

@@ -99,3 +99,11 @@ test "a click on the courtyard outside a dialog only closes it" {
   expect tab.count(css("dialog")) == 0
   expect text(tab, ".shoes b, .big") == "On your foot | On your foot | Carry on"
 }
+
+test "an emblem on a kiosk can be pointed at, to show its name" {
+  tab = open_game()
+  emblem = css(".kiosk.desk-health .needs .emblem.desk-tax")
+  point_at_middle(tab, tab.bounding_box(emblem))
+  expect tab.count(css(".kiosk.desk-health .needs .emblem.desk-tax:hover")) == 1
+  expect tab.name_of(emblem) == "Tax"
+}
