@@ -107,3 +107,26 @@ test "an emblem on a kiosk can be pointed at, to show its name" {
   expect tab.count(css(".kiosk.desk-health .needs .emblem.desk-tax:hover")) == 1
   expect tab.name_of(emblem) == "Tax"
 }
+
+test "the red button takes a click or a tap two pixels below its top edge" {
+  set_time_limit(120s)
+  is_touch = each(false, true)
+  tab = start_game()
+  if is_touch { tab.resize(390, 844) }
+  stroll_to(tab, "9:05")
+  press_by_hand(tab, css(".big"), 150.0, 2.0, is_touch, 100ms)
+  expect text(tab, ".shoes b") == "At Photo | On your foot"
+}
+
+fn press_by_hand(tab: BrowserTab, target: Str, x: F64, y: F64, is_touch: Bool, held: Duration) {
+  if is_touch {
+    tab.finger_down(target, x, y)
+    wait(held)
+    tab.finger_up()
+  } else {
+    tab.point_at(target, x, y)
+    tab.pointer_down()
+    wait(held)
+    tab.pointer_up()
+  }
+}
