@@ -130,3 +130,54 @@ fn press_by_hand(tab: BrowserTab, target: Str, x: F64, y: F64, is_touch: Bool, h
     tab.pointer_up()
   }
 }
+
+// Points all round a box that has round corners, just inside its edge.
+fn rim(box: BoundingBox, radius: F64) -> List<(F64, F64)> {
+  var points = List<(F64, F64)>()
+  for across in [-1.0, 0.0, 1.0] {
+    for down in [-1.0, 0.0, 1.0] {
+      if across == 0.0 and down == 0.0 { continue }
+      reach = (radius - 1.5) / (across * across + down * down).sqrt()
+      points.push(
+        (
+          box.width / 2.0 + across * (box.width / 2.0 - radius + reach),
+          box.height / 2.0 + down * (box.height / 2.0 - radius + reach),
+        )
+      )
+    }
+  }
+
+  points
+}
+
+test "every side and corner of the red button's face takes exactly one press" {
+  set_time_limit(120s)
+  (width, height) = each((1280, 800), (390, 844), (320, 568))
+  tab = start_game()
+  tab.resize(width, height)
+  face = tab.bounding_box(css(".big"))
+
+  // The button is 3.75rem high, and its corners have a radius of 1rem.
+  var dead = List<(F64, F64, Bool)>()
+  for (x, y) in rim(face, face.height / 3.75) {
+    for is_touch in [false, true] {
+      before = text(tab, ".shoes b")
+      press_by_hand(tab, css(".big"), x, y, is_touch, 100ms)
+      if text(tab, ".shoes b") == before { dead.push((x.round(), y.round(), is_touch)) }
+    }
+  }
+
+  expect dead == []
+}
+
+test "no other button shrinks or moves from under the pointer that's pressing it" {
+  set_time_limit(120s)
+  tab = start_game()
+  (key, button) = each(("p", "Hurry"), ("a", "Take the next step"), ("d", css(".day-1")))
+  tab.press(key)
+  wait(1s)
+  tab.hover(button)
+  at_rest = tab.bounding_box(button)
+  tab.pointer_down()
+  expect tab.bounding_box(button) == at_rest
+}
