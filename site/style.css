@@ -19,6 +19,9 @@ html { font-size: clamp(87.5%, min(2.2vh, 4.4vw), 140%); }
 body, main { background: var(--cream); color: var(--ink); }
 h1, h2, h3 { font-family: var(--font-heading); font-weight: 700; letter-spacing: 0; }
 
+/* The look shrinks a button that's pressed, which loses a press at its edge. */
+button:active { scale: none; }
+
 .desk-photo { --desk: #14808a; }
 .desk-tax { --desk: #bd5f00; }
 .desk-health { --desk: #42852f; }

@@ -1,4 +1,5 @@
 .big {
+  position: relative;
   width: 100%;
   height: 3.75rem;
   flex: none;
@@ -25,4 +26,8 @@
 }
 
 .big:active { translate: 0 4px; box-shadow: 0 1px 0 #8a1a17; }
+
+/* While the button is sunk, this covers where its face was, so that a press there ends on it. */
+.big:active::before { content: ""; position: absolute; inset: -4px 0 0; border-radius: inherit; }
+
 .big.idle { background: #ecdcbd; box-shadow: 0 5px 0 #d3bd94; color: var(--faint-ink); translate: none; }
