@@ -1,6 +1,7 @@
 import json
-import test_tabs { css, wait }
+import test_tabs { BrowserTab, css, open_blank_tab, wait }
 import ../playing { open_game, play_day, run_out_day, start_game, stroll_to, text }
+import ../rules/planner { quickest }
 import ../rules/record { Record }
 
 with test_tabs
@@ -122,4 +123,34 @@ test "whatever is saved, the calendar shows and counts just the possible wins on
 
   expect text(tab, ".tally") == "You have {permits} of 15 permits, and {total} of 45 stars."
   expect tab.count(css(".day .earned")) == total and tab.count(css(".result small")) == permits
+}
+
+// Opens Days with each of these days won with three stars, at its time to beat. A touch screen
+// gets larger type.
+fn open_days(won: [Int], is_touch: Bool) -> BrowserTab {
+  bests = Map.of(won, day => {
+    plan = quickest(days[day].office()) else panic("there's no plan")
+    (day, Best { stars: 3, finished_at: plan.ends_at() })
+  })
+
+  tab = open_blank_tab()
+  if is_touch { tab.add_touch_screen() }
+  tab.store(:local, "record", json.encode(Record { bests }))
+  tab.visit("/")
+  tab.press("d")
+  tab
+}
+
+test "on a phone, the tiles of fifteen won days all lie within the dialog's width" {
+  set_time_limit(120s)
+  tab = open_days(List.filled_by(days.size, day => day), each(true, false))
+  (width, height) = each((320, 568), (390, 844))
+  tab.resize(width, height)
+  expect not tab.overflows_horizontally(css("html, dialog, .day"))
+  dialog = tab.bounding_box(css("dialog"))
+  for tile in tab.bounding_boxes(css(".day")) {
+    expect dialog.x <= tile.x and tile.x + tile.width <= dialog.x + dialog.width
+  }
+
+  expect text(tab, ".day-2 small") == "Wednesday | 1:56"
 }
