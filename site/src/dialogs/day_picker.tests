@@ -1,5 +1,6 @@
 import json
-import test_tabs { BrowserTab, css, open_blank_tab, wait }
+import random
+import test_tabs { BoundingBox, BrowserTab, css, open_blank_tab, wait }
 import ../playing { open_game, play_day, run_out_day, start_game, stroll_to, text }
 import ../rules/planner { quickest }
 import ../rules/record { Record }
@@ -153,4 +154,46 @@ test "on a phone, the tiles of fifteen won days all lie within the dialog's widt
   }
 
   expect text(tab, ".day-2 small") == "Wednesday | 1:56"
+}
+
+// Whether nothing has to be scrolled to sideways, each tile holds all its parts, and no time
+// touches a star.
+fn are_tiles_whole(tab: BrowserTab) -> Bool {
+  tiles = tab.bounding_boxes(css(".day"))
+  stars = tab.bounding_boxes(css(".day .star svg"))
+  times = tab.bounding_boxes(css(".result small"))
+  words = tab.bounding_boxes(css(".day > small, .day > b"))
+  not tab.overflows_horizontally(css("html, dialog, .weeks, .day, .day > *"))
+    and (words + stars + times).all(part => tiles.any(tile => holds(tile, part)))
+    and times.all(time => not stars.any(star => star.overlaps(widened(time, 3.0))))
+}
+
+fn holds(outer: BoundingBox, inner: BoundingBox) -> Bool {
+  outer.x <= inner.x
+    and inner.x + inner.width <= outer.x + outer.width
+    and outer.y <= inner.y
+    and inner.y + inner.height <= outer.y + outer.height
+}
+
+fn widened(box: BoundingBox, margin: F64) -> BoundingBox {
+  BoundingBox { ..box, x: box.x - margin, width: box.width + 2.0 * margin }
+}
+
+// The type grows with the window's height too, so a narrow, tall one is the most cramped.
+test "every tile is whole at any size from 320 wide, whichever days are won" {
+  set_time_limit(180s)
+  (won_count, is_touch) = each((15, true), (15, false), (1, true), (7, true))
+  var rng = random.new(won_count)
+  var numbers = List.filled_by(days.size, day => day)
+  rng.shuffle(edit numbers)
+  tab = open_days(numbers[..won_count], is_touch)
+
+  var cramped = List<(Int, Int)>()
+  for least in 320..1120 by 40 {
+    (width, height) = (least + rng.below(40), rng.between(320, 1400))
+    tab.resize(width, height)
+    if not are_tiles_whole(tab) { cramped.push((width, height)) }
+  }
+
+  expect cramped == []
 }
