@@ -80,6 +80,7 @@ These proofs are about the rules, and not about how the page uses them or shows 
 - That the clock never runs behind a dialog, which is checked after every step of every page test.
 - That looking at Days or the help, and going back to a day that you have under way, never changes the clock, a line, a shoe or a stamp. Random play with such looks is compared with the same play with pauses.
 - That one click or tap on the courtyard is exactly one press, whatever appears, moves or goes under the pointer meanwhile. A right click, a finger that scrolls and a click that closes a dialog are none. The red button takes exactly one press at every side and corner of its face, by mouse or by touch.
+- That every tile in Days is whole, with its stars clear of its time and nothing to scroll to sideways, at random sizes from 320 wide and with random days won.
 - Everything else on the page: what's drawn and said, the clock's pace, the keys, when a sound plays, and that the buttons and the advice, with or without chalk, are in sight at sizes from 320 by 568 to 1280 by 1024. At 390 by 844, so are the form's five boxes.
 - That a win survives a kill. Random wins and reloads are mixed with kills that put local storage back to an earlier state, and slow/killed_browser.py kills a real Chromium ten seconds after a win.
 - Saving, from one tab or two. Watching a regular saves nothing. A saved result with impossible stars or a time before opening is left out, and the others are kept.

@@ -1,5 +1,7 @@
 .day-picker { width: min(44rem, 100vw - 1.5rem); }
-.weeks { display: grid; grid-template-columns: repeat(5, 1fr); gap: 0.5rem; }
+
+/* A won day's stars and time need 7.4rem. The dialog's full width has room for just one week. */
+.weeks { display: grid; grid-template-columns: repeat(auto-fill, minmax(7.4rem, 1fr)); gap: 0.5rem; }
 
 .day {
   display: grid;
@@ -18,9 +20,6 @@
 .day:hover { background: #fff5d9; }
 .day[aria-current="true"] { border-color: var(--shoe); }
 .day b { font: italic 700 1rem/1.15 var(--font-heading); }
-.result { display: flex; align-items: center; }
+.result { display: flex; flex-wrap: wrap; align-items: center; }
+.result :global(.star):last-of-type { margin-right: 0.3rem; }
 .result small { margin-left: auto; }
-
-@media (max-width: 40rem) {
-  .weeks { grid-template-columns: repeat(3, 1fr); }
-}
