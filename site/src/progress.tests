@@ -164,3 +164,44 @@ test "a record and a kept day from before there were receipts are read" {
   tab.click("Days")
   expect text(tab, ".tally") == "You have 1 of 15 permits, and 3 of 45 stars."
 }
+
+fn tally(tab: BrowserTab) -> Text {
+  tab.click("Days")
+  shown = text(tab, ".tally")
+  tab.click("Close")
+  shown
+}
+
+test "a result with two and a half stars costs no other, before or after the next win" {
+  set_time_limit(180s)
+  tab = open_game()
+  damaged = `{"bests":[[5,{"stars":2,"finished_at":1500}],[6,{"stars":2.5,"finished_at":1500}]]}`
+  tab.store(:local, "record", damaged)
+  tab.reload()
+  expect tally(tab) == "You have 1 of 15 permits, and 2 of 45 stars."
+  tab.click("Start strolling")
+  play_day(tab, perfect_monday)
+  tab.reload()
+  expect tally(tab) == "You have 2 of 15 permits, and 5 of 45 stars."
+}
+
+test "a result with no time, and one that's only a word, don't hide a good one after them" {
+  tab = open_game()
+  damaged = `{"bests":[[6,{"stars":2}],[7,"won"],[5,{"stars":2,"finished_at":1500}]]}`
+  tab.store(:local, "record", damaged)
+  tab.reload()
+  expect tally(tab) == "You have 1 of 15 permits, and 2 of 45 stars."
+}
+
+test "a record that isn't a list of results counts for nothing, and is set aside at the next win" {
+  set_time_limit(120s)
+  tab = open_game()
+  unreadable = each("goat", `{"bests":{"5":{"stars":2,"finished_at":1500}}}`)
+  tab.store(:local, "record", unreadable)
+  open_on(tab, nearly_won(0, false))
+  expect tally(tab) == "You have 0 of 15 permits, and 0 of 45 stars."
+  tab.click("Carry on")
+  wait(10s)
+  expect saved_bests(tab) == ["day 0: 3 stars, 12:32"]
+  expect tab.stored(:local, "record.unread") == unreadable
+}
