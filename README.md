@@ -37,7 +37,9 @@ Reload, or open the page later, and your day is back as it stood, with no office
 
 Only one day is kept: the one that you played last, in whichever tab. A tab that's already open goes on with its own. A day stops being kept once it's won or lost, or you restart it or choose another. The page then opens at the briefing of the first day that you haven't won, as it does if the kept day can't be read. If the browser won't store the day, the game plays on and says nothing.
 
-**Keeping a day, or failing to, never costs a saved result.** A win survives even if the whole browser is killed ten seconds after it. After a kill, the page may open on an earlier moment, even of a day that you went on to win, but that day's result is in Days.
+**Keeping a day, or failing to, never costs a saved result.** A win survives even if the whole browser is killed ten seconds after it, since each is saved a second time, as a receipt that goes to the disk at once. After a kill, the page may open on an earlier moment, even of a day that you went on to win, but that day's result is in Days.
+
+**Nor does damage to another result.** A saved result that can't be read, or has impossible stars or a time before opening, is left out, and the rest count. A day that's listed twice gets its best stars and its best time. A record that isn't a list of results at all counts for nothing, and is copied to the key "record.unread" before it's replaced. Wins that still have their receipts come back when the page opens.
 
 ## The rules, and how they're checked
 
@@ -57,7 +59,7 @@ Only one day is kept: the one that you played last, in whichever tab. A tab that
 - **A kept day comes back whole.** What's kept is the day's number, the time, your presses and whether you had help. For any try that's under way on one of the fifteen days, those four rebuild the very same lines, shoes, stamps, stops and help. So the same presses from there earn the same stamps at the same times. Anything that real play couldn't have left is refused. That the page does save your latest moment, and loads it again, is only tested.
 - **Keeping or dropping a day never overwrites your results.** It writes only to the day's own place in the browser's storage, and what it writes reads back as that day. That's all that's proved of "never costs a saved result".
 - Adding a try to your record does nothing unless it's a win. Then the day gets that try's stars and time, or the earlier ones where they're better, and no other day changes.
-- Putting wins back into your record after a kill loses no star or time that either had, and makes none up. That each win is saved a second time, and found again, is only tested.
+- Putting wins back into your record after a kill loses no star or time that either had, and makes none up. That each win gets a receipt, and that it's found again, is only tested.
 - **The advice says "If you join the line" exactly when** one press while strolling would leave a shoe in that line, and "If you fetch and rejoin" when it would take two. It says "Your place" when a shoe is in the line already, and otherwise "Passing".
 - The time that's forecast for meeting a clerk is never one that has gone by.
 
@@ -83,7 +85,8 @@ These proofs are about the rules, and not about how the page uses them or shows 
 - That every tile in Days is whole, with its stars clear of its time and nothing to scroll to sideways, at random sizes from 320 wide and with random days won.
 - Everything else on the page: what's drawn and said, the clock's pace, the keys, when a sound plays, and that the buttons and the advice, with or without chalk, are in sight at sizes from 320 by 568 to 1280 by 1024. At 390 by 844, so are the form's five boxes.
 - That a win survives a kill. Random wins and reloads are mixed with kills that put local storage back to an earlier state, and slow/killed_browser.py kills a real Chromium ten seconds after a win.
-- Saving, from one tab or two. Watching a regular saves nothing. A saved result with impossible stars or a time before opening is left out, and the others are kept.
+- Saving, from one tab or two. Watching a regular saves nothing.
+- That each saved result counts as it would alone, with any JSON in place of another or of its parts.
 
 **Only tried by hand,** in Chromium: the pause when the window loses the focus, that the day goes on when the browser's audio fails, and that Ask opens without a wait. It took under 50 ms on four days, both at 9:00 and just before closing, when it has the most stops to try. The pause when the tab is hidden is tested. The day is saved on every tick, and with 4,200 presses kept the page still opened in under 150 ms and hurried at 60 frames a second.
 

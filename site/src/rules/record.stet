@@ -10,11 +10,22 @@ pub Best is Json
 pub data Record { bests: Map<Int, Best> = Map() }
 pub Record is Json
 
-// Saved text may have been edited. A result that no win could give is left out, and the rest are
-// kept.
+// A record as it's saved, before any of its results has been read.
+data Unread { bests: List<json.RawJson> = [] }
+Unread is Json
+
+// Saved text may have been edited. A result that can't be read, or that no win could give, is left
+// out, and the rest are kept.
 pub fn Record.parse(text: Str) -> Record? {
-  var record = try json.try_decode<Record>(text)
-  record.bests.retain((_, best) => 1 <= best.stars <= Merit.all.size and best.finished_at >= 0)
+  unread = try json.try_decode<Unread>(text)
+  var record = Record {}
+  for entry in unread.bests {
+    // Each is read as a Record of its own, since that's the type whose changes saved/ checks.
+    var alone = json.try_decode<Record>(json.encode(Unread { bests: [entry] })) else continue
+    alone.bests.retain((_, best) => 1 <= best.stars <= Merit.all.size and best.finished_at >= 0)
+    record.add_all(alone)
+  }
+
   record
 }
 

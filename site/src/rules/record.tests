@@ -23,23 +23,14 @@ fn Written.text(self) -> Text {
   }
 }
 
-fn record_text(results: [Written]) -> Text {
-  `{"bests":[` + results.map(written => written.text()).join(",") + "]}"
-}
-
 test "each saved result counts just as it would alone, whatever is saved beside it" (
   results: List<Written>,
 ) {
-  // A record of one result needs no leniency, so the plain decoder says what it holds.
-  var alone = List<(Int, Best)>()
-  for written in results {
-    single = json.try_decode<Record>(record_text([written])) else continue
-    for day, best in single.bests {
-      if best.stars is 1..=3 and best.finished_at >= 0 { alone.push((day, best)) }
-    }
-  }
+  alone = results
+    .filter_map(written => json.try_decode<(Int, Best)>(written.text()))
+    .filter(((_, best)) => best.stars is 1..=3 and best.finished_at >= 0)
 
-  parsed = Record.parse(record_text(results))
+  parsed = Record.parse(`{"bests":[` + results.map(written => written.text()).join(",") + "]}")
   expect parsed is not none
   bests = (parsed else Record {}).bests
   expect bests.size == Set.of(alone.map(((day, _)) => day)).size
