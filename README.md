@@ -17,7 +17,7 @@ Each folder ahead takes about ten minutes. When your shoe reaches the front, the
 
 There are fifteen days, to play in any order. They bring drowsy and brisk clerks, naps, parcels, and Fridays with no estimates. A win without help earns a star, with one more for losing no place, and one for matching a regular's time. You can watch the regular afterward. Your best results are kept in the browser, and so is the day that you're in the middle of.
 
-P pauses, H hurries, B goes back, A asks a regular, R restarts, M mutes, D chooses a day, and ? explains.
+P pauses, H hurries, B goes back, A asks a regular, R restarts, M mutes, D chooses a day, and ? explains. The letter keys go by the letter that's typed, so on a keyboard that isn't Latin, use the buttons.
 
 ### Going back, and asking a regular
 
@@ -29,7 +29,7 @@ Neither does anything at the briefing, after a win or while you watch a regular.
 
 A regular knows how long everyone will take, but presses only at :05, :17, :29, :41 and :53, so **finer timing may still win** where they couldn't. They leave only shoes that will earn a stamp. They keep a waiting shoe only if it will earn one, and otherwise take it out or fetch it at the first chance. They give the plan that finishes soonest, and then has the fewest presses.
 
-Once you've gone back or opened Ask, that try is **helped** until the day starts afresh. A helped win earns only the first star. Its time is saved as usual, and a better earlier result is kept.
+Once you've gone back or opened Ask, that try is **helped** until the day starts afresh. A helped win earns only the first star. Its time is saved as usual, and a better earlier result is kept. Asking in a second tab doesn't mark the first tab's try.
 
 ### Keeping your place
 
