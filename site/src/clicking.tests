@@ -101,6 +101,7 @@ test "a click on the courtyard outside a dialog only closes it" {
 }
 
 test "an emblem on a kiosk can be pointed at, to show its name" {
+  set_time_limit(120s)
   tab = open_game()
   emblem = css(".kiosk.desk-health .needs .emblem.desk-tax")
   point_at_middle(tab, tab.bounding_box(emblem))

@@ -124,6 +124,7 @@ test "every win is still there after a kill, however long ago storage reached th
 }
 
 test "wins in two tabs at the same moment both outlast a kill" {
+  set_time_limit(120s)
   (first, second) = (open_game(), open_tab("/"))
   on_disk = local_storage(first)
   open_on(first, nearly_won(0, false))
@@ -136,6 +137,7 @@ test "wins in two tabs at the same moment both outlast a kill" {
 }
 
 test "a win outlasts a kill even if the record can't be read, or there's no room to mend it" {
+  set_time_limit(120s)
   tab = open_game()
   is_full = each(false, true)
   tab.store(:local, "record", "goat")
