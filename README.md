@@ -35,9 +35,9 @@ Once you've gone back or opened Ask, that try is **helped** until the day starts
 
 Reload, or open the page later, and your day is back as it stood, with no office time gone. It's paused, with Hurry off and no dialog open, and no old sound plays again. Back still reaches its earlier stops, and a helped try is still helped.
 
-Only one day is kept: the one that you played last, in whichever tab. A tab that's already open goes on with its own. A day stops being kept once it's won or lost, or you restart it or choose another. The page then opens at the briefing of the first day that you haven't won, as it does if the kept day can't be read. If the browser won't store the day, the game plays on and says nothing.
+Only one day is kept: the one that you played last, in whichever tab. A tab that's already open goes on with its own. A day stops being kept once it's won or lost, or you restart it or choose another. The page then opens at the briefing of the first day that you haven't won, as it does if the kept day can't be read. With all fifteen won, it opens on the last day. If the browser won't store the day, the game plays on and says nothing.
 
-**Keeping a day, or failing to, never costs a saved result.** A win survives even if the whole browser is killed ten seconds after it, since each is saved a second time, as a receipt that goes to the disk at once. After a kill, the page may open on an earlier moment, even of a day that you went on to win, but that day's result is in Days.
+**Keeping a day, or failing to, never costs a saved result.** A win survives even if the whole browser is killed ten seconds after it, since each is saved a second time, as a receipt that goes to the disk at once. After a kill, the page may open on an earlier moment, even of a day that you went on to win, but that day's result is in Days. The opening day is chosen before wins come back from their receipts, so it may be one that's won. If the browser refuses IndexedDB, a kill can still cost a recent win.
 
 **Nor does damage to another result.** A saved result that can't be read, or has impossible stars or a time before opening, is left out, and the rest count. A day that's listed twice gets its best stars and its best time. A record that isn't a list of results at all counts for nothing, and is copied to the key "record.unread" before it's replaced. Wins that still have their receipts come back when the page opens.
 
