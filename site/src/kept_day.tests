@@ -1,8 +1,8 @@
 import random
 import test_tabs { BrowserTab, css, open_tab, wait }
 import ./playing {
-  open_game, perfect_monday, picture, play_day, press_at, run_out_day, start_day, start_game,
-  stroll_to, text,
+  hurry_to_end, hurry_to_report, open_game, perfect_monday, picture, play_day, press_at, start_day,
+  start_game, stroll_to, text,
 }
 
 with test_tabs
@@ -27,15 +27,14 @@ fn expect_briefing(tab: BrowserTab, heading: Str) {
 test "a reload in mid-stroll gives the day back paused, and it can still earn three stars" {
   set_time_limit(180s)
   tab = start_game()
-  press_at(tab, ["9:05", "9:41"])
+  press_at(tab, perfect_monday[..2])
   stroll_to(tab, "10:13")
   tab.reload()
   expect standing(tab) == "10:13 | On your foot | At Records | Carry on"
   expect tab.count(css(".box.stamped")) == tab.count(css(".box.stamped.desk-photo")) == 1
 
   tab.click("Carry on")
-  press_at(tab, ["10:17", "10:53", "11:29"])
-  play_day(tab, [])
+  play_day(tab, perfect_monday[2..])
   expect text(tab, ".certificate p") == "As of 12:32, the bearer may keep a goat."
   expect tab.count(css(".merits .earned")) == 3 and tab.count(css(".stint")) == 5
   tab.reload()
@@ -78,8 +77,7 @@ test "a later day is kept through two reloads, and its win goes on its own tile"
   expect picture(tab) == paused
 
   tab.click("Carry on")
-  press_at(tab, ["11:17", "11:29", "12:53"])
-  play_day(tab, [])
+  play_day(tab, ["11:17", "11:29", "12:53"])
   tab.press("escape")
   tab.click("Days")
   expect tab.count(css(".day-10 .earned")) == 3 and text(tab, ".day-10 .result small") == "1:56"
@@ -106,7 +104,7 @@ test "a day that's restarted, left for another or lost is no longer kept" {
       tab.click(css(".day-1"))
     }
     :back_to_opening => for _ in 0..3 { tab.press("b") }
-    :closing_time => run_out_day(tab)
+    :closing_time => hurry_to_end(tab)
   }
 
   tab.reload()
@@ -230,7 +228,7 @@ test "a restart in a second tab drops the day, unless the first has played on" {
 test "watching a regular keeps nothing, and leaves another tab's day kept" {
   set_time_limit(180s)
   watcher = start_game()
-  play_day(watcher, [])
+  hurry_to_report(watcher)
   watcher.click("Watch a regular")
   stroll_to(watcher, "9:30")
   for key in ["p", "space", "p"] { watcher.press(key) }
@@ -250,7 +248,7 @@ test "with storage full, the day plays just as it does with room" {
   (full, roomy) = (open_game(), open_game(browser: "other"))
   full.set_storage_full(true)
   for tab in [full, roomy] { tab.click("Start strolling") }
-  for time in ["9:05", "9:41", "10:17", "10:53", "11:29"] {
+  for time in perfect_monday {
     press_at(full, [time])
     roomy.press("space")
     expect picture(full) == picture(roomy)
@@ -258,7 +256,7 @@ test "with storage full, the day plays just as it does with room" {
 
   expect full.stored(:local, "day") is none and roomy.stored(:local, "day") is not none
   roomy.close()
-  play_day(full, [])
+  hurry_to_report(full)
   expect text(full, ".certificate p") == "As of 12:32, the bearer may keep a goat."
 }
 
@@ -296,10 +294,10 @@ test "a kept day never takes the room that its win needs" {
   // There's room for the 72 characters of this day, or the 52 of its record, but not both.
   tab.store(:local, "filler", "x".repeat(fill_until_day_is_refused(tab) - 50))
   tab.click("Start strolling")
-  press_at(tab, ["9:05", "9:41", "10:17", "10:53", "11:29"])
+  press_at(tab, perfect_monday)
   stroll_to(tab, "12:30")
   expect tab.stored(:local, "day") is not none
-  play_day(tab, [])
+  hurry_to_report(tab)
   expect tab.stored(:local, "record") == `{"bests":[[0,{"stars":3,"finished_at":1060}]]}`
 }
 
@@ -310,8 +308,7 @@ test "a reload doesn't wash off help, even with Ask still open" {
   tab.reload()
   expect text(tab, ".helped") == "With help: one star" and tab.count(css("dialog")) == 0
   tab.click("Carry on")
-  press_at(tab, ["9:41", "10:17", "10:53", "11:29"])
-  play_day(tab, [])
+  play_day(tab, perfect_monday[1..])
   expect tab.stored(:local, "record") == `{"bests":[[0,{"stars":1,"finished_at":1060}]]}`
 }
 
@@ -338,7 +335,7 @@ test "a regular's step is kept" {
 test "a lost day is kept again once the player goes back into it" {
   set_time_limit(120s)
   tab = start_game()
-  play_day(tab, [])
+  hurry_to_report(tab)
   tab.click("Go back to 10:12")
   tab.reload()
   expect text(tab, "[role=timer], .big") == "10:12 | Carry on"

@@ -1,7 +1,7 @@
 import random
 import test_tabs { BrowserTab, css, wait }
 import ./playing {
-  open_game, perfect_monday, picture, play_day, press_at, run_out_day, start_day, start_game,
+  hurry_to_end, open_game, perfect_monday, picture, play_day, press_at, start_day, start_game,
   stroll_for, stroll_to, text,
 }
 
@@ -81,7 +81,7 @@ test "Back works after a lost day, and the next report forgets what came after" 
 test "Back just as the shutters fall keeps the report from opening" {
   set_time_limit(180s)
   tab = start_game()
-  run_out_day(tab)
+  hurry_to_end(tab)
   tab.press("b")
   wait(5s)
   expect text(tab, "[role=timer]") == "3:48" and tab.count(css("dialog")) == 0
@@ -140,7 +140,7 @@ test "a perfect day that has gone back saves its time and one star" {
   press_at(tab, ["9:05", "9:17"])
   tab.press("b")
   tab.click("Carry on")
-  play_day(tab, perfect_monday[1..].map(minutes => minutes - 12))
+  play_day(tab, perfect_monday[1..])
   expect text(tab, ".certificate p") == "As of 12:32, the bearer may keep a goat."
   expect text(tab, "dialog .helped") == "With help: one star"
   expect tab.count(css(".merits .earned")) == tab.count(css(".merits li:first-child .earned")) == 1

@@ -61,29 +61,25 @@ pub fn press_at(tab: BrowserTab, times: [Str]) {
 }
 
 // Hurries on to the moment that the day ends, before the report has opened.
-pub fn run_out_day(tab: BrowserTab) {
+pub fn hurry_to_end(tab: BrowserTab) {
   tab.click("Hurry")
   expect becomes_true(1m, () => text(tab, ".big") == "See how it went")
 }
 
-// Presses at each of these minutes after opening, and hurries on to the report.
-pub fn play_day(tab: BrowserTab, presses: [Int]) {
-  var now = 0
-  for minutes in presses {
-    stroll_for(minutes - now)
-    tab.press("space")
-    now = minutes
-  }
-
+pub fn hurry_to_report(tab: BrowserTab) {
   tab.click("Hurry")
-  for _ in 0..10 {
-    wait(5s)
-    if tab.count(css(".certificate")) == 1 { return }
-  }
+  expect becomes_true(50s, () => tab.count(css(".certificate")) == 1)
+}
 
-  panic("the report never came")
+// Presses at each of these times on the clock, and hurries on to the report.
+pub fn play_day(tab: BrowserTab, times: [Str]) {
+  press_at(tab, times)
+  hurry_to_report(tab)
 }
 
 // Photo, Records, Tax, Notary and Health, which are stamped at 10:08, 10:44, 11:20, 11:56 and
 // 12:32.
-pub const perfect_monday = [5, 41, 77, 113, 149]
+pub const perfect_monday: [Str] = ["9:05", "9:41", "10:17", "10:53", "11:29"]
+
+// Records isn't stamped until 12:44, which puts Health a lap behind, at 1:32.
+pub const slow_monday: [Str] = ["9:05", "9:17", "10:41", "10:53", "12:29"]

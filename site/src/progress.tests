@@ -1,7 +1,10 @@
 import json
 import random
 import test_tabs { BrowserTab, css, open_blank_tab, open_tab, wait }
-import ./playing { open_game, open_on, perfect_monday, play_day, start_game, stroll_for, text }
+import ./playing {
+  hurry_to_report, open_game, open_on, perfect_monday, play_day, slow_monday, start_game, stroll_to,
+  text,
+}
 import ./rules/bookmark { Bookmark }
 import ./rules/calendar { days }
 import ./rules/clock { minute, time_of_day }
@@ -23,7 +26,8 @@ test "a win is saved under its own day, and offers the next one unless it's the 
   tab.click("Days")
   tab.click(css(".day-{day}"))
   tab.click("Start strolling")
-  play_day(tab, plan.waits.map(wait => wait.from / minute).sorted())
+  times = plan.presses.map(time_of_day)
+  play_day(tab, times.map(time => time[..]))
   expect saved_bests(tab) == ["day {day}: 3 stars, {time_of_day(plan.ends_at())}"]
   expect tab.is_visible("Next day") == has_next
 }
@@ -41,14 +45,13 @@ test "a slower win in a second tab keeps the first tab's better one" {
   slow.set_frame_rate(5)
   for tab in [quick, slow] { tab.click("Start strolling") }
 
-  slow_monday = [5, 17, 101, 113, 209]
-  for minutes in 5..=209 by 12 {
-    stroll_for(if minutes == 5 { 5 } else { 12 })
-    if perfect_monday.has(minutes) { quick.press("space") }
-    if slow_monday.has(minutes) { slow.press("space") }
+  for time in ["9:05", "9:17", "9:41", "10:17", "10:41", "10:53", "11:29", "12:29"] {
+    stroll_to(slow, time)
+    if perfect_monday.has(time) { quick.press("space") }
+    if slow_monday.has(time) { slow.press("space") }
   }
 
-  play_day(slow, [])
+  hurry_to_report(slow)
   expect text(slow, ".certificate p") == "As of 1:32, the bearer may keep a goat."
   expect saved_bests(slow) == ["day 0: 3 stars, 12:32"]
 }

@@ -1,7 +1,7 @@
 import test_tabs { BrowserTab, css, wait }
 import ../playing {
-  open_game, perfect_monday, picture, play_day, press_at, run_out_day, start_day, start_game,
-  stroll_to, text,
+  hurry_to_end, hurry_to_report, open_game, perfect_monday, picture, play_day, press_at, start_day,
+  start_game, stroll_to, text,
 }
 
 with test_tabs
@@ -24,7 +24,7 @@ fn follow(tab: BrowserTab, step_count: Int) {
   expect text(tab, ".ask li, .ask button") == "Close"
   tab.click("Close")
   tab.click("Carry on")
-  play_day(tab, [])
+  hurry_to_report(tab)
 }
 
 test "Ask lists a regular's presses, and takes the first only when told to" {
@@ -132,7 +132,7 @@ test "going back to 9:00 from Ask starts afresh, with all three stars to win" {
   expect text(tab, ".briefing h2") == "Monday, week 3" and tab.count(css("dialog, .helped")) == 0
 
   tab.click("Start strolling")
-  play_day(tab, [5, 41, 137, 149, 233])
+  play_day(tab, ["9:05", "9:41", "11:17", "11:29", "12:53"])
   expect tab.has_text(css(".certificate p"), "As of 1:56")
     and tab.count(css(".merits .earned")) == 3
 }
@@ -153,7 +153,7 @@ test "at 9:00, Ask gives the briefing's time, with or without chalk" {
 test "once the day is lost, Ask opens the report" {
   set_time_limit(180s)
   tab = start_game()
-  run_out_day(tab)
+  hurry_to_end(tab)
   tab.press("a")
   expect text(tab, "dialog h2") == "Come back tomorrow" and text(tab, ".helped") == ""
   tab.press("escape")

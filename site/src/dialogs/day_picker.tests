@@ -1,7 +1,10 @@
 import json
 import random
 import test_tabs { BoundingBox, BrowserTab, css, open_blank_tab, wait }
-import ../playing { open_game, play_day, run_out_day, start_game, stroll_to, text }
+import ../playing {
+  hurry_to_end, hurry_to_report, open_game, play_day, press_at, slow_monday, start_game, stroll_to,
+  text,
+}
 import ../rules/planner { quickest }
 import ../rules/record { Record }
 
@@ -10,9 +13,7 @@ with test_tabs
 test "a slow win is saved with two stars, and the page reopens on the next day" {
   set_time_limit(180s)
   tab = start_game()
-
-  // Records isn't stamped until 12:44, which puts Health a lap behind the planner.
-  play_day(tab, [5, 17, 101, 113, 209])
+  play_day(tab, slow_monday)
   expect text(tab, ".certificate p") == "As of 1:32, the bearer may keep a goat."
   tab.reload()
   expect text(tab, ".briefing h2") == "Tuesday, week 1"
@@ -38,8 +39,7 @@ test "any day can be chosen, and one without chalk gives no estimates" {
 test "choosing today, by key or by click, leaves the day paused as it stood" {
   set_time_limit(120s)
   tab = start_game()
-  stroll_to(tab, "9:05")
-  tab.press("space")
+  press_at(tab, ["9:05"])
   stroll_to(tab, "9:30")
   tab.press("d")
   if each(true, false) { tab.press("space") } else { tab.click(css(".day-0")) }
@@ -57,7 +57,7 @@ test "choosing today, by key or by click, leaves the day paused as it stood" {
 test "choosing today starts it afresh once it's over" {
   set_time_limit(120s)
   tab = start_game()
-  run_out_day(tab)
+  hurry_to_end(tab)
   wait(2s)
   tab.press("escape")
   tab.press("d")
@@ -68,7 +68,7 @@ test "choosing today starts it afresh once it's over" {
 test "choosing today while watching a regular starts the player's own try" {
   set_time_limit(120s)
   tab = start_game()
-  play_day(tab, [])
+  hurry_to_report(tab)
   tab.click("Watch a regular")
   stroll_to(tab, "9:30")
   tab.press("d")

@@ -1,5 +1,7 @@
 import test_tabs { BrowserTab, css, wait }
-import ../playing { perfect_monday, play_day, run_out_day, start_day, start_game, stroll_to, text }
+import ../playing {
+  hurry_to_end, hurry_to_report, perfect_monday, play_day, start_day, start_game, stroll_to, text,
+}
 
 with test_tabs
 
@@ -28,8 +30,7 @@ test "a perfect day earns the permit and three stars, and leads to the next" {
 test "closing ends the day, and the report shows the wasted wait" {
   set_time_limit(180s)
   tab = start_game()
-  wait(100ms)
-  play_day(tab, [6, 54])
+  play_day(tab, ["9:06", "9:54"])
   expect text(tab, ".certificate p")
     == "The shutters came down at 4:00, with 1 of 5 stamps on your form."
   expect tab.count(css(".merits .earned")) == 0 and not tab.is_visible("Next day")
@@ -46,7 +47,7 @@ test "closing ends the day, and the report shows the wasted wait" {
 test "a regular shows how it's done, and the player gets no credit" {
   set_time_limit(180s)
   tab = start_game()
-  play_day(tab, [])
+  hurry_to_report(tab)
   tab.click("Watch a regular")
   tab.press("p")
   tab.click("Carry on")
@@ -69,12 +70,12 @@ test "restarting, trying again and watching a regular all keep to the day" {
   expect text(tab, ".briefing h2") == "Wednesday, week 1"
 
   tab.click("Start strolling")
-  play_day(tab, [])
+  hurry_to_report(tab)
   tab.click("Try again")
   expect text(tab, ".briefing h2") == "Wednesday, week 1"
 
   tab.click("Start strolling")
-  play_day(tab, [])
+  hurry_to_report(tab)
   tab.click("Watch a regular")
   expect text(tab, ".form h2") == "Application to sell lemonade"
   tab.click("Hurry")
@@ -88,7 +89,7 @@ test "restarting, trying again and watching a regular all keep to the day" {
 test "a report that's closed at once stays closed, and the next try's opens by itself" {
   set_time_limit(180s)
   tab = start_game()
-  run_out_day(tab)
+  hurry_to_end(tab)
   tab.press("space")
   expect text(tab, "dialog h2") == "Come back tomorrow"
   tab.press("escape")
@@ -97,7 +98,7 @@ test "a report that's closed at once stays closed, and the next try's opens by i
 
   tab.click("Restart")
   tab.click("Start strolling")
-  run_out_day(tab)
+  hurry_to_end(tab)
   wait(5s)
   expect text(tab, "dialog h2") == "Come back tomorrow"
 }
@@ -105,7 +106,7 @@ test "a report that's closed at once stays closed, and the next try's opens by i
 test "a lost day's report goes back to where a regular could finish, each time it's lost" {
   set_time_limit(180s)
   tab = start_game()
-  play_day(tab, [])
+  hurry_to_report(tab)
   expect text(tab, "dialog button") == "Watch a regular | Go back to 10:12 | Try again"
   tab.press("escape")
   tab.press("b")
@@ -149,7 +150,7 @@ test "the report opens by itself just once, and only if it hasn't been seen" {
   )
 
   tab = start_game()
-  run_out_day(tab)
+  hurry_to_end(tab)
   take_a_glance(tab, first)
   take_a_glance(tab, second)
   expect tab.count(css("dialog")) == 0

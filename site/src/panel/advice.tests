@@ -1,5 +1,5 @@
 import test_tabs { becomes_true, css }
-import ../playing { start_day, start_game, stroll_for, stroll_to, text }
+import ../playing { press_at, start_day, start_game, stroll_for, stroll_to, text }
 import ../rules/clock { minute, time_of_day }
 
 with test_tabs
@@ -35,11 +35,7 @@ test "the advice warns of a badly timed turn, and of missing stamps" {
 test "with no shoe to leave, the advice only says so" {
   set_time_limit(120s)
   tab = start_game()
-  for time in ["9:05", "9:41"] {
-    stroll_to(tab, time)
-    tab.press("space")
-  }
-
+  press_at(tab, ["9:05", "9:41"])
   stroll_to(tab, "9:58")
   expect text(tab, ".big") == "No shoes left" and text(tab, ".advice h2") == "Passing Notary"
   expect text(tab, ".remark") == "You have no shoe to leave here."
@@ -52,11 +48,7 @@ test "with no shoe to leave, the advice only says so" {
 test "with no shoe to leave and no chalk, the advice only says so, even in a pause" {
   set_time_limit(120s)
   tab = start_day(4)
-  for time in ["9:05", "9:17"] {
-    stroll_to(tab, time)
-    tab.press("space")
-  }
-
+  press_at(tab, ["9:05", "9:17"])
   expect tab.count(css(".close-up")) == 1
   stroll_to(tab, "9:29")
   tab.press("p")
@@ -67,8 +59,7 @@ test "with no shoe to leave and no chalk, the advice only says so, even in a pau
 test "a shoe that's set aside has to be fetched before it can rejoin" {
   set_time_limit(120s)
   tab = start_game()
-  stroll_to(tab, "9:53")
-  tab.press("space")
+  press_at(tab, ["9:53"])
   stroll_to(tab, "11:57")
   expect text(tab, ".big") == "Fetch your shoe"
   expect text(tab, ".advice h2") == "If you fetch and rejoin at Notary"
@@ -81,8 +72,7 @@ test "a shoe that's set aside has to be fetched before it can rejoin" {
 test "on the mat, the timeline's first mark says now" {
   set_time_limit(120s)
   tab = start_game()
-  stroll_to(tab, "9:05")
-  tab.press("space")
+  press_at(tab, ["9:05"])
   stroll_to(tab, "9:52")
   expect text(tab, ".pass") == "here at 9:56 | here at 10:56 | here at 11:56"
   stroll_to(tab, "9:58")
@@ -118,8 +108,7 @@ test "the slate counts down to your turn, whoever joins behind you" {
 test "with no chalk, the advice times a pillow that's ahead, and not one that's behind" {
   set_time_limit(120s)
   tab = start_day(14)
-  stroll_to(tab, "9:05")
-  tab.press("space")
+  press_at(tab, ["9:05"])
   stroll_to(tab, "9:18")
   expect text(tab, ".advice h2") == "If you join the line at Tax"
   expect tab.texts(css(".tone-plain"))
