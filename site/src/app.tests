@@ -82,10 +82,7 @@ test "a shoe whose turn was missed lies by its window until it's fetched" {
 
 test "the button offers to take out a called shoe that will be missed" {
   set_time_limit(120s)
-  tab = open_game()
-  tab.click("Days")
-  tab.click(css(".day-2"))
-  tab.click("Start strolling")
+  tab = start_day(2)
   stroll_for(138)
   tab.click("Leave a shoe at Tax")
   stroll_for(116)

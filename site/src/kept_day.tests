@@ -1,18 +1,11 @@
 import random
-import test_tabs { BrowserTab, css, open_tab, wait }
+import test_tabs { BrowserTab, css, wait }
 import ./playing {
-  hurry_to_end, hurry_to_report, open_game, perfect_monday, picture, play_day, press_at, start_day,
-  start_game, stroll_to, text,
+  another_tab, choose_day, hurry_to_end, hurry_to_report, open_game, perfect_monday, picture,
+  play_day, press_at, start_day, start_game, stroll_to, text,
 }
 
 with test_tabs
-
-// The page is muted already, since that choice is saved.
-fn another_tab() -> BrowserTab {
-  tab = open_tab("/")
-  tab.set_frame_rate(5)
-  tab
-}
 
 fn standing(tab: BrowserTab) -> Text { text(tab, "[role=timer], .shoes b, .big") }
 
@@ -70,8 +63,7 @@ test "a later day is kept through two reloads, and its win goes on its own tile"
   paused = picture(tab)
   for _ in 0..2 { tab.reload() }
   expect picture(tab) == paused and text(tab, "[role=timer]") == "10:40"
-  tab.click("Days")
-  tab.click(css(".day-10"))
+  choose_day(tab, 10)
   expect picture(tab) == paused
   tab.reload()
   expect picture(tab) == paused
@@ -99,10 +91,7 @@ test "a day that's restarted, left for another or lost is no longer kept" {
 
   match each(Ending.restart, :other_day, :back_to_opening, :closing_time) {
     :restart => tab.press("r")
-    :other_day => {
-      tab.click("Days")
-      tab.click(css(".day-1"))
-    }
+    :other_day => { choose_day(tab, 1) }
     :back_to_opening => for _ in 0..3 { tab.press("b") }
     :closing_time => hurry_to_end(tab)
   }
@@ -158,8 +147,7 @@ fn pause_monday_at_half_past() -> BrowserTab {
 }
 
 fn pause_tuesday_at_twenty_past(tab: BrowserTab) {
-  tab.click("Days")
-  tab.click(css(".day-1"))
+  choose_day(tab, 1)
   tab.click("Start strolling")
   stroll_to(tab, "9:20")
   tab.press("p")

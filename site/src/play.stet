@@ -3,7 +3,6 @@ import ./kept_day
 import ./progress
 import ./rules/attempt { Attempt }
 import ./rules/calendar { days }
-import ./rules/planner { quickest }
 import ./sound
 import ./speaker { Speaker }
 
@@ -40,7 +39,7 @@ pub live is_own_day_under_way = not @is_watching and @phase is :strolling | :pau
 // Whether Back and Ask do anything.
 pub live can_get_help = not @is_watching and @phase != :ready and not @visit.is_won()
 
-live plan = quickest(@day.office()) else panic("calendar.tests checks that each day has a plan")
+live plan = @day.plan()
 pub live par = @plan.ends_at()
 
 // Every way of playing the day ends with this, since a page that's thrown away gets no warning.

@@ -14,17 +14,28 @@ pub fn open_game(browser: Str = "tab") -> BrowserTab {
   tab
 }
 
+// This shares the first tab's storage, so it's muted already.
+pub fn another_tab() -> BrowserTab {
+  tab = open_tab("/")
+  tab.set_frame_rate(5)
+  tab
+}
+
 pub fn start_game() -> BrowserTab {
   tab = open_game()
   tab.click("Start strolling")
   tab
 }
 
-// Opens a day, which is numbered from 0, and starts strolling.
-pub fn start_day(number: Int, browser: Str = "tab") -> BrowserTab {
-  tab = open_game(browser: browser)
+// Days are numbered from 0.
+pub fn choose_day(tab: BrowserTab, number: Int) {
   tab.click("Days")
   tab.click(css(".day-{number}"))
+}
+
+pub fn start_day(number: Int, browser: Str = "tab") -> BrowserTab {
+  tab = open_game(browser: browser)
+  choose_day(tab, number)
   tab.click("Start strolling")
   tab
 }
@@ -37,6 +48,14 @@ pub fn open_on(tab: BrowserTab, bookmark: Bookmark) {
 }
 
 pub fn text(tab: BrowserTab, selector: Str) -> Text { tab.texts(css(selector)).join(" | ") }
+
+// What Days says that the player has won.
+pub fn tally(tab: BrowserTab) -> Text {
+  tab.click("Days")
+  shown = text(tab, ".tally")
+  tab.click("Close")
+  shown
+}
 
 // All the words on the page, and how many there are of each thing that's only drawn.
 pub fn picture(tab: BrowserTab) -> (Text, List<Int>) {

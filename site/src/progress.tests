@@ -1,14 +1,13 @@
 import json
 import random
-import test_tabs { BrowserTab, css, open_blank_tab, open_tab, wait }
+import test_tabs { BrowserTab, css, open_blank_tab, wait }
 import ./playing {
-  hurry_to_report, open_game, open_on, perfect_monday, play_day, slow_monday, start_game, stroll_to,
-  text,
+  another_tab, hurry_to_report, open_game, open_on, perfect_monday, play_day, slow_monday,
+  start_day, start_game, stroll_to, tally, text,
 }
 import ./rules/bookmark { Bookmark }
 import ./rules/calendar { days }
 import ./rules/clock { minute, time_of_day }
-import ./rules/planner { quickest }
 
 with test_tabs
 
@@ -21,11 +20,8 @@ fn saved_bests(tab: BrowserTab) -> List<Text> {
 test "a win is saved under its own day, and offers the next one unless it's the last" {
   set_time_limit(180s)
   (day, has_next) = each((1, true), (14, false))
-  plan = quickest(days[day].office()) else panic("there's no plan")
-  tab = open_game()
-  tab.click("Days")
-  tab.click(css(".day-{day}"))
-  tab.click("Start strolling")
+  plan = days[day].plan()
+  tab = start_day(day)
   times = plan.presses.map(time_of_day)
   play_day(tab, times.map(time => time[..]))
   expect saved_bests(tab) == ["day {day}: 3 stars, {time_of_day(plan.ends_at())}"]
@@ -41,8 +37,7 @@ test "a day that's lost saves nothing" {
 
 test "a slower win in a second tab keeps the first tab's better one" {
   set_time_limit(180s)
-  (quick, slow) = (open_game(), open_tab("/"))
-  slow.set_frame_rate(5)
+  (quick, slow) = (open_game(), another_tab())
   for tab in [quick, slow] { tab.click("Start strolling") }
 
   for time in ["9:05", "9:17", "9:41", "10:17", "10:41", "10:53", "11:29", "12:29"] {
@@ -74,7 +69,7 @@ test "a win keeps one that another tab saved while this one was frozen" {
 
 // What's kept of a day that's played as a regular would, one minute before it's won.
 fn nearly_won(day: Int, is_helped: Bool) -> Bookmark {
-  plan = quickest(days[day].office()) else panic("there's no plan")
+  plan = days[day].plan()
   Bookmark { day, now: plan.ends_at() - minute, presses: plan.presses, is_helped }
 }
 
@@ -128,7 +123,7 @@ test "every win is still there after a kill, however long ago storage reached th
 
 test "wins in two tabs at the same moment both outlast a kill" {
   set_time_limit(120s)
-  (first, second) = (open_game(), open_tab("/"))
+  (first, second) = (open_game(), another_tab())
   on_disk = local_storage(first)
   open_on(first, nearly_won(0, false))
   open_on(second, nearly_won(1, true))
@@ -155,8 +150,7 @@ test "a win outlasts a kill even if the record can't be read, or there's no room
   for key, value in on_disk { reopened.store(:local, key, value) }
   reopened.set_storage_full(is_full)
   reopened.visit("/")
-  reopened.press("d")
-  expect text(reopened, ".tally") == "You have 1 of 15 permits, and 3 of 45 stars."
+  expect tally(reopened) == "You have 1 of 15 permits, and 3 of 45 stars."
 }
 
 test "a record and a kept day from before there were receipts are read" {
@@ -166,15 +160,7 @@ test "a record and a kept day from before there were receipts are read" {
   tab.visit("/")
   expect text(tab, "[role=timer], .form h2, .big")
     == "10:13 | Application to keep a goat | Carry on"
-  tab.click("Days")
-  expect text(tab, ".tally") == "You have 1 of 15 permits, and 3 of 45 stars."
-}
-
-fn tally(tab: BrowserTab) -> Text {
-  tab.click("Days")
-  shown = text(tab, ".tally")
-  tab.click("Close")
-  shown
+  expect tally(tab) == "You have 1 of 15 permits, and 3 of 45 stars."
 }
 
 test "a result with two and a half stars costs no other, before or after the next win" {

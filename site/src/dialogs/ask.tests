@@ -1,7 +1,7 @@
 import test_tabs { BrowserTab, css, wait }
 import ../playing {
-  hurry_to_end, hurry_to_report, open_game, perfect_monday, picture, play_day, press_at, start_day,
-  start_game, stroll_to, text,
+  choose_day, hurry_to_end, hurry_to_report, open_game, perfect_monday, picture, play_day, press_at,
+  start_day, start_game, stroll_to, text,
 }
 
 with test_tabs
@@ -141,8 +141,7 @@ test "at 9:00, Ask gives the briefing's time, with or without chalk" {
   set_time_limit(180s)
   tab = open_game()
   for day in 0..15 {
-    tab.click("Days")
-    tab.click(css(".day-{day}"))
+    choose_day(tab, day)
     (_, time) = text(tab, ".patience").cut_text("done by ")
     for key in ["space", "p", "a"] { tab.press(key) }
     expect text(tab, ".ask p") == "A regular would be done by {time else "no time"}"

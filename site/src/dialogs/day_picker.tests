@@ -2,10 +2,9 @@ import json
 import random
 import test_tabs { BoundingBox, BrowserTab, css, open_blank_tab, wait }
 import ../playing {
-  hurry_to_end, hurry_to_report, open_game, play_day, press_at, slow_monday, start_game, stroll_to,
-  text,
+  choose_day, hurry_to_end, hurry_to_report, open_game, play_day, press_at, slow_monday, start_game,
+  stroll_to, tally, text,
 }
-import ../rules/planner { quickest }
 import ../rules/record { Record }
 
 with test_tabs
@@ -17,8 +16,8 @@ test "a slow win is saved with two stars, and the page reopens on the next day" 
   expect text(tab, ".certificate p") == "As of 1:32, the bearer may keep a goat."
   tab.reload()
   expect text(tab, ".briefing h2") == "Tuesday, week 1"
+  expect tally(tab) == "You have 1 of 15 permits, and 2 of 45 stars."
   tab.click("Days")
-  expect text(tab, ".tally") == "You have 1 of 15 permits, and 2 of 45 stars."
   expect tab.count(css(".day-0 .earned")) == 2 and tab.count(css(".day .earned")) == 2
   expect text(tab, ".day-0 .result small") == "1:32"
 }
@@ -80,8 +79,7 @@ test "choosing today while watching a regular starts the player's own try" {
 
 test "a drowsy clerk's pace is posted" {
   tab = open_game()
-  tab.click("Days")
-  tab.click(css(".day-2"))
+  choose_day(tab, 2)
   expect text(tab, ".pace") == "15 min a folder"
 }
 
@@ -96,8 +94,7 @@ test "an impossible result in the record doesn't break the calendar, or hide a r
   tab = open_game()
   impossible = `[0,{"stars":9223372036854775807,"finished_at":900}]`
   tab.store(:local, "record", `{"bests":[` + impossible + `,[1,{"stars":2,"finished_at":900}]]}`)
-  tab.click("Days")
-  expect text(tab, ".tally") == "You have 1 of 15 permits, and 2 of 45 stars."
+  expect tally(tab) == "You have 1 of 15 permits, and 2 of 45 stars."
 }
 
 // These reach a little past what the game saves. A later version might have more days.
@@ -129,11 +126,7 @@ test "whatever is saved, the calendar shows and counts just the possible wins on
 // Opens Days with each of these days won with three stars, at its time to beat. A touch screen
 // gets larger type.
 fn open_days(won: [Int], is_touch: Bool) -> BrowserTab {
-  bests = Map.of(won, day => {
-    plan = quickest(days[day].office()) else panic("there's no plan")
-    (day, Best { stars: 3, finished_at: plan.ends_at() })
-  })
-
+  bests = Map.of(won, day => (day, Best { stars: 3, finished_at: days[day].plan().ends_at() }))
   tab = open_blank_tab()
   if is_touch { tab.add_touch_screen() }
   tab.store(:local, "record", json.encode(Record { bests }))

@@ -6,6 +6,7 @@ import ./clock { hour, minute }
 import ./crowd
 import ./line { Load }
 import ./office { Clerk, Office, Pace }
+import ./planner { Plan, quickest }
 
 pub data Day {
   permit: Text,
@@ -54,6 +55,11 @@ pub fn Day.office(self) -> Office {
   }
 
   Office { clerks, patience: @patience_minutes * minute, closes_at }
+}
+
+// How a regular wins this day from the morning. Its end is the time to beat.
+pub fn Day.plan(self) -> Plan {
+  quickest(@office()) else panic("calendar.tests checks that each day has a plan")
 }
 
 pub const weekdays: List<Text> = ["Monday", "Tuesday", "Wednesday", "Thursday", "Friday"]

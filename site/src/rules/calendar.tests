@@ -1,12 +1,10 @@
 import ./circuit { nearest }
 import ./forecast { forecast }
-import ./planner
 import ./visit { Visit }
 
 test "every day can be won by drops that look right, some made before the stamps are in hand" {
   number = each(0..days.size)
-  office = days[number].office()
-  plan = planner.quickest(office) else panic("there's no plan")
+  (office, plan) = (days[number].office(), days[number].plan())
 
   var visit = Visit(office), early_drops = 0
   while not visit.is_over() {
@@ -26,7 +24,7 @@ test "every day can be won by drops that look right, some made before the stamps
 
 // Saved stars were earned against these, so a change to the planner mustn't move them.
 test "each day's regular presses at the same minutes as ever, and ends on the same tick" {
-  plans = days.filter_map(day => planner.quickest(day.office()))
+  plans = days.map(day => day.plan())
   expect plans.map(plan => (plan.waits.map(wait => wait.from / minute), plan.ends_at())) == [
     ([5, 41, 77, 113, 149], 1060),
     ([5, 29, 113, 101, 197], 1300),
@@ -47,7 +45,7 @@ test "each day's regular presses at the same minutes as ever, and ends on the sa
 }
 
 test "the planner can't finish any day with one shoe" {
-  expect planner.quickest(days[each(0..days.size)].office(), shoes: 1) is none
+  expect quickest(days[each(0..days.size)].office(), shoes: 1) is none
 }
 
 // The estimates and the crowds share their figures, so they'd agree even if both were wrong.

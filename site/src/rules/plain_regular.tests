@@ -60,7 +60,7 @@ fn soonest_wins(start: Visit) -> List<Trial> {
 // Makes some of the day's best presses and a few careless ones, and stops at any tick.
 pub fn muddle_through(day: Int, seed: Int) -> Attempt {
   var rng = random.new(seed), attempt = Attempt(days[day].office())
-  plan = quickest_from(attempt.visit) else panic("every day has a plan")
+  plan = days[day].plan()
   for now in 0..rng.below(4 * hour) {
     if plan.presses_at(now) and rng.below(4) > 0 or rng.below(300) == 0 { attempt.press() }
     attempt.tick()

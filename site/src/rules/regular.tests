@@ -3,12 +3,11 @@ import ./circuit { stretch }
 import ./clock { hour, minute, time_of_day }
 import ./fixtures { empty_office }
 import ./plain_regular { muddle_through }
-import ./planner { quickest }
 import ./score { places_lost }
 
 test "on each day at 9:00, a regular gives the time to beat" {
-  office = days[each(0..days.size)].office()
-  expect ask(Attempt(office))?.done_at == (quickest(office) else panic("there's no plan")).ends_at()
+  day = days[each(0..days.size)]
+  expect ask(Attempt(day.office()))?.done_at == day.plan().ends_at()
 }
 
 test "asking again after every step wins by every time that was given" (day: u8, seed: u32) {
