@@ -66,8 +66,17 @@ pub fn picture(tab: BrowserTab) -> (Text, List<Int>) {
 // Three of the office's minutes pass in each second.
 pub fn stroll_for(minutes: Int) { wait(1s * minutes / 3) }
 
+fn minutes_after_opening(time: Str) -> Int {
+  [hours, minutes] =
+    time.split(':').list().filter_map(digits => digits.to_int()) else panic("that isn't a time")
+  (hours - 9).floor_mod(12) * 60 + minutes
+}
+
 // Strolls until the clock shows a time such as "9:30".
 pub fn stroll_to(tab: BrowserTab, time: Str) {
+  // Reading the clock on every frame is slow, so most of the way is one wait.
+  gap = minutes_after_opening(time) - minutes_after_opening(text(tab, "[role=timer]"))
+  if gap > 2 and tab.attribute("Hurry", "aria-pressed") == "false" { stroll_for(gap - 2) }
   expect becomes_true(3m, () => text(tab, "[role=timer]") == time)
 }
 
@@ -87,7 +96,12 @@ pub fn hurry_to_end(tab: BrowserTab) {
 
 pub fn hurry_to_report(tab: BrowserTab) {
   tab.click("Hurry")
-  expect becomes_true(50s, () => tab.count(css(".certificate")) == 1)
+  for _ in 0..10 {
+    wait(5s)
+    if tab.count(css(".certificate")) == 1 { return }
+  }
+
+  panic("the report never came")
 }
 
 // Presses at each of these times on the clock, and hurries on to the report.
