@@ -1,5 +1,5 @@
 import test_tabs { BrowserTab, css, wait }
-import ./playing { open_game, start_day, start_game, stroll_for, stroll_to, text }
+import ./page_helpers { open_game, start_day, start_game, stroll_for, stroll_to, text }
 
 with test_tabs
 

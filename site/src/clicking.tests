@@ -2,7 +2,7 @@
 // pointer.
 import random
 import test_tabs { BoundingBox, BrowserTab, css, wait }
-import ./playing { open_game, open_on, press_at, start_game, stroll_to, text }
+import ./page_helpers { open_game, open_on, press_at, start_game, stroll_to, text }
 import ./rules/bookmark { Bookmark }
 
 with test_tabs

@@ -1,6 +1,6 @@
 import random
 import test_tabs { BrowserTab, css, wait }
-import ./playing { open_game, picture, start_day, start_game, stroll_for, stroll_to, text }
+import ./page_helpers { open_game, picture, start_day, start_game, stroll_for, stroll_to, text }
 
 with test_tabs
 

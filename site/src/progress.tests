@@ -1,7 +1,7 @@
 import json
 import random
 import test_tabs { BrowserTab, css, open_blank_tab, wait }
-import ./playing {
+import ./page_helpers {
   another_tab, hurry_to_report, open_game, open_on, perfect_monday, play_day, slow_monday,
   start_day, start_game, stroll_to, tally, text,
 }

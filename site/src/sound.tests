@@ -1,5 +1,5 @@
 import test_tabs
-import ./playing { open_game, perfect_monday, play_day, press_at, stroll_for, stroll_to, text }
+import ./page_helpers { open_game, perfect_monday, play_day, press_at, stroll_for, stroll_to, text }
 
 with test_tabs
 

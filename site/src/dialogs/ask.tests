@@ -1,5 +1,5 @@
 import test_tabs { BrowserTab, css, wait }
-import ../playing {
+import ../page_helpers {
   choose_day, hurry_to_end, hurry_to_report, open_game, perfect_monday, picture, play_day, press_at,
   start_day, start_game, stroll_to, text,
 }

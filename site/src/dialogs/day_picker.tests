@@ -1,7 +1,7 @@
 import json
 import random
 import test_tabs { BoundingBox, BrowserTab, css, open_blank_tab, wait }
-import ../playing {
+import ../page_helpers {
   choose_day, hurry_to_end, hurry_to_report, open_game, play_day, press_at, slow_monday, start_game,
   stroll_to, tally, text,
 }

@@ -1,5 +1,5 @@
 import test_tabs { BrowserTab, css, wait }
-import ../playing {
+import ../page_helpers {
   hurry_to_end, hurry_to_report, perfect_monday, play_day, start_day, start_game, stroll_to, text,
 }
 

@@ -1,5 +1,5 @@
 import test_tabs { becomes_true, css }
-import ../playing { press_at, start_day, start_game, stroll_for, stroll_to, text }
+import ../page_helpers { press_at, start_day, start_game, stroll_for, stroll_to, text }
 import ../rules/clock { minute, time_of_day }
 
 with test_tabs

@@ -1,5 +1,5 @@
 import test_tabs { BrowserTab, css, wait }
-import ../playing { open_game, start_game, stroll_for, text }
+import ../page_helpers { open_game, start_game, stroll_for, text }
 import ../rules/circuit { Desk }
 
 with test_tabs

@@ -1,7 +1,7 @@
 // On the first day, the lines start with these stacks of folders, from the front.
 //   Photo 2 3, Tax 1 1 1 2, Health 1 2 2 1 2 1, Records 2 3, Notary 2 1 2 2 3
 import test_tabs { css, open_tab, wait }
-import ../playing { start_game }
+import ../page_helpers { start_game }
 
 with test_tabs
 

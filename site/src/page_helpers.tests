@@ -1,4 +1,4 @@
-// Steps for page tests, which mostly play the first day.
+// The steps and questions that page tests share. Most of those tests play the first day.
 //
 // There, clerks wait for 45 minutes, and the office closes at 4:00. Health needs Tax and Records,
 // and Notary needs Photo and Tax. The player reaches the five mats at :08, :20, :32, :44 and :56.

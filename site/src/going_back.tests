@@ -1,6 +1,7 @@
+// Back on the page: where it goes, what it forgets and what it costs.
 import random
 import test_tabs { BrowserTab, css, wait }
-import ./playing {
+import ./page_helpers {
   hurry_to_end, open_game, perfect_monday, picture, play_day, press_at, start_day, start_game,
   stroll_for, stroll_to, text,
 }
