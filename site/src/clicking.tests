@@ -2,14 +2,11 @@
 // pointer.
 import random
 import test_tabs { BoundingBox, BrowserTab, css, wait }
+import ./box_helpers { middle, rim }
 import ./page_helpers { open_game, open_on, press_at, start_game, stroll_to, text }
 import ./rules/bookmark { Bookmark }
 
 with test_tabs
-
-fn middle(box: BoundingBox) -> BoundingBox {
-  BoundingBox { x: box.x + box.width / 2.0, y: box.y + box.height / 2.0, width: 1.0, height: 1.0 }
-}
 
 // Points at whatever is drawn in the middle of this box, which lies in the courtyard.
 fn point_at_middle(tab: BrowserTab, box: BoundingBox) {
@@ -130,25 +127,6 @@ fn press_by_hand(tab: BrowserTab, target: Str, x: F64, y: F64, is_touch: Bool, h
     wait(held)
     tab.pointer_up()
   }
-}
-
-// Points all round a box that has round corners, just inside its edge.
-fn rim(box: BoundingBox, radius: F64) -> List<(F64, F64)> {
-  var points = List<(F64, F64)>()
-  for across in [-1.0, 0.0, 1.0] {
-    for down in [-1.0, 0.0, 1.0] {
-      if across == 0.0 and down == 0.0 { continue }
-      reach = (radius - 1.5) / (across * across + down * down).sqrt()
-      points.push(
-        (
-          box.width / 2.0 + across * (box.width / 2.0 - radius + reach),
-          box.height / 2.0 + down * (box.height / 2.0 - radius + reach),
-        )
-      )
-    }
-  }
-
-  points
 }
 
 test "every side and corner of the red button's face takes exactly one press" {

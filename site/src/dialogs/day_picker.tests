@@ -1,6 +1,7 @@
 import json
 import random
-import test_tabs { BoundingBox, BrowserTab, css, open_blank_tab, wait }
+import test_tabs { BrowserTab, css, open_blank_tab, wait }
+import ../box_helpers { fits_across, holds, widened }
 import ../page_helpers {
   choose_day, hurry_to_end, hurry_to_report, open_game, play_day, press_at, slow_monday, start_game,
   stroll_to, tally, text,
@@ -142,10 +143,7 @@ test "on a phone, the tiles of fifteen won days all lie within the dialog's widt
   tab.resize(width, height)
   expect not tab.overflows_horizontally(css("html, dialog, .day"))
   dialog = tab.bounding_box(css("dialog"))
-  for tile in tab.bounding_boxes(css(".day")) {
-    expect dialog.x <= tile.x and tile.x + tile.width <= dialog.x + dialog.width
-  }
-
+  for tile in tab.bounding_boxes(css(".day")) { expect fits_across(dialog, tile) }
   expect text(tab, ".day-2 small") == "Wednesday | 1:56"
 }
 
@@ -159,17 +157,6 @@ fn are_tiles_whole(tab: BrowserTab) -> Bool {
   not tab.overflows_horizontally(css("html, dialog, .weeks, .day, .day > *"))
     and (words + stars + times).all(part => tiles.any(tile => holds(tile, part)))
     and times.all(time => not stars.any(star => star.overlaps(widened(time, 3.0))))
-}
-
-fn holds(outer: BoundingBox, inner: BoundingBox) -> Bool {
-  outer.x <= inner.x
-    and inner.x + inner.width <= outer.x + outer.width
-    and outer.y <= inner.y
-    and inner.y + inner.height <= outer.y + outer.height
-}
-
-fn widened(box: BoundingBox, margin: F64) -> BoundingBox {
-  BoundingBox { ..box, x: box.x - margin, width: box.width + 2.0 * margin }
 }
 
 // The type grows with the window's height too, so a narrow, tall one is the most cramped.
