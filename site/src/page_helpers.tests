@@ -5,6 +5,9 @@
 import json
 import test_tabs { BrowserTab, becomes_true, css, open_tab, wait }
 import ./rules/bookmark { Bookmark }
+import ./rules/calendar { days }
+import ./rules/clock { minute, time_of_day }
+import ./rules/record { Record }
 
 // A test that makes a sound has to move to Chromium, which is slower, so this mutes the page.
 pub fn open_game(browser: Str = "tab") -> BrowserTab {
@@ -40,6 +43,12 @@ pub fn start_day(number: Int, browser: Str = "tab") -> BrowserTab {
   tab
 }
 
+// What's kept of a day that's played as a regular would, one minute before it's won.
+pub fn nearly_won(day: Int, is_helped: Bool) -> Bookmark {
+  plan = days[day].plan()
+  Bookmark { day, now: plan.ends_at() - minute, presses: plan.presses, is_helped }
+}
+
 // Reloads with this as the kept day.
 pub fn open_on(tab: BrowserTab, bookmark: Bookmark) {
   tab.store(:local, "day", json.encode(bookmark))
@@ -55,6 +64,12 @@ pub fn tally(tab: BrowserTab) -> Text {
   shown = text(tab, ".tally")
   tab.click("Close")
   shown
+}
+
+pub fn saved_bests(tab: BrowserTab) -> List<Text> {
+  stored = tab.stored(:local, "record") else return []
+  json.decode<Record>(stored).bests
+    .map((day, best) => "day {day}: {best.stars} stars, {time_of_day(best.finished_at)}")
 }
 
 // All the words on the page, and how many there are of each thing that's only drawn.

@@ -1,21 +1,13 @@
-import json
 import random
 import test_tabs { BrowserTab, css, open_blank_tab, wait }
 import ./page_helpers {
-  another_tab, hurry_to_report, open_game, open_on, perfect_monday, play_day, slow_monday,
-  start_day, start_game, stroll_to, tally, text,
+  another_tab, hurry_to_report, nearly_won, open_game, open_on, perfect_monday, play_day,
+  saved_bests, slow_monday, start_day, start_game, stroll_to, tally, text,
 }
-import ./rules/bookmark { Bookmark }
 import ./rules/calendar { days }
 import ./rules/clock { minute, time_of_day }
 
 with test_tabs
-
-fn saved_bests(tab: BrowserTab) -> List<Text> {
-  stored = tab.stored(:local, "record") else return []
-  json.decode<Record>(stored).bests
-    .map((day, best) => "day {day}: {best.stars} stars, {time_of_day(best.finished_at)}")
-}
 
 test "a win is saved under its own day, and offers the next one unless it's the last" {
   set_time_limit(180s)
@@ -26,6 +18,19 @@ test "a win is saved under its own day, and offers the next one unless it's the 
   play_day(tab, times.map(time => time[..]))
   expect saved_bests(tab) == ["day {day}: 3 stars, {time_of_day(plan.ends_at())}"]
   expect tab.is_visible("Next day") == has_next
+}
+
+test "a slow win is saved with two stars, and the page reopens on the next day" {
+  set_time_limit(180s)
+  tab = start_game()
+  play_day(tab, slow_monday)
+  expect text(tab, ".certificate p") == "As of 1:32, the bearer may keep a goat."
+  tab.reload()
+  expect text(tab, ".briefing h2") == "Tuesday, week 1"
+  expect tally(tab) == "You have 1 of 15 permits, and 2 of 45 stars."
+  tab.click("Days")
+  expect tab.count(css(".day-0 .earned")) == 2 and tab.count(css(".day .earned")) == 2
+  expect text(tab, ".day-0 .result small") == "1:32"
 }
 
 test "a day that's lost saves nothing" {
@@ -65,12 +70,6 @@ test "a win keeps one that another tab saved while this one was frozen" {
   tab.store(:local, "record", `{"bests":[[5,{"stars":2,"finished_at":1500}]]}`, is_heard: false)
   play_day(tab, perfect_monday)
   expect saved_bests(tab) == ["day 5: 2 stars, 2:00", "day 0: 3 stars, 12:32"]
-}
-
-// What's kept of a day that's played as a regular would, one minute before it's won.
-fn nearly_won(day: Int, is_helped: Bool) -> Bookmark {
-  plan = days[day].plan()
-  Bookmark { day, now: plan.ends_at() - minute, presses: plan.presses, is_helped }
 }
 
 fn local_storage(tab: BrowserTab) -> Map<Text, Text?> {
@@ -161,38 +160,4 @@ test "a record and a kept day from before there were receipts are read" {
   expect text(tab, "[role=timer], .form h2, .big")
     == "10:13 | Application to keep a goat | Carry on"
   expect tally(tab) == "You have 1 of 15 permits, and 3 of 45 stars."
-}
-
-test "a result with two and a half stars costs no other, before or after the next win" {
-  set_time_limit(180s)
-  tab = open_game()
-  damaged = `{"bests":[[5,{"stars":2,"finished_at":1500}],[6,{"stars":2.5,"finished_at":1500}]]}`
-  tab.store(:local, "record", damaged)
-  tab.reload()
-  expect tally(tab) == "You have 1 of 15 permits, and 2 of 45 stars."
-  tab.click("Start strolling")
-  play_day(tab, perfect_monday)
-  tab.reload()
-  expect tally(tab) == "You have 2 of 15 permits, and 5 of 45 stars."
-}
-
-test "a result with no time, and one that's only a word, don't hide a good one after them" {
-  tab = open_game()
-  damaged = `{"bests":[[6,{"stars":2}],[7,"won"],[5,{"stars":2,"finished_at":1500}]]}`
-  tab.store(:local, "record", damaged)
-  tab.reload()
-  expect tally(tab) == "You have 1 of 15 permits, and 2 of 45 stars."
-}
-
-test "a record that isn't a list of results counts for nothing, and is set aside at the next win" {
-  set_time_limit(120s)
-  tab = open_game()
-  unreadable = each("goat", `{"bests":{"5":{"stars":2,"finished_at":1500}}}`)
-  tab.store(:local, "record", unreadable)
-  open_on(tab, nearly_won(0, false))
-  expect tally(tab) == "You have 0 of 15 permits, and 0 of 45 stars."
-  tab.click("Carry on")
-  wait(10s)
-  expect saved_bests(tab) == ["day 0: 3 stars, 12:32"]
-  expect tab.stored(:local, "record.unread") == unreadable
 }

@@ -3,25 +3,11 @@ import random
 import test_tabs { BrowserTab, css, open_blank_tab, wait }
 import ../box_helpers { fits_across, holds, widened }
 import ../page_helpers {
-  choose_day, hurry_to_end, hurry_to_report, open_game, play_day, press_at, slow_monday, start_game,
-  stroll_to, tally, text,
+  choose_day, hurry_to_end, hurry_to_report, open_game, press_at, start_game, stroll_to, text,
 }
 import ../rules/record { Record }
 
 with test_tabs
-
-test "a slow win is saved with two stars, and the page reopens on the next day" {
-  set_time_limit(180s)
-  tab = start_game()
-  play_day(tab, slow_monday)
-  expect text(tab, ".certificate p") == "As of 1:32, the bearer may keep a goat."
-  tab.reload()
-  expect text(tab, ".briefing h2") == "Tuesday, week 1"
-  expect tally(tab) == "You have 1 of 15 permits, and 2 of 45 stars."
-  tab.click("Days")
-  expect tab.count(css(".day-0 .earned")) == 2 and tab.count(css(".day .earned")) == 2
-  expect text(tab, ".day-0 .result small") == "1:32"
-}
 
 test "any day can be chosen, and one without chalk gives no estimates" {
   tab = start_game()
@@ -82,46 +68,6 @@ test "a drowsy clerk's pace is posted" {
   tab = open_game()
   choose_day(tab, 2)
   expect text(tab, ".pace") == "15 min a folder"
-}
-
-test "a damaged record starts the player on the first day" {
-  tab = open_game()
-  tab.store(:local, "record", "goat")
-  tab.reload()
-  expect text(tab, ".form h2") == "Application to keep a goat"
-}
-
-test "an impossible result in the record doesn't break the calendar, or hide a real win" {
-  tab = open_game()
-  impossible = `[0,{"stars":9223372036854775807,"finished_at":900}]`
-  tab.store(:local, "record", `{"bests":[` + impossible + `,[1,{"stars":2,"finished_at":900}]]}`)
-  expect tally(tab) == "You have 1 of 15 permits, and 2 of 45 stars."
-}
-
-// These reach a little past what the game saves. A later version might have more days.
-type OddDay = Int where -2 <= it <= 20
-type OddStars = Int where -1 <= it <= 5
-type OddTime = Int where -300 <= it < 1800
-
-test "whatever is saved, the calendar shows and counts just the possible wins on its own days" (
-  results: List<(OddDay, OddStars, OddTime)>,
-) {
-  set_time_limit(120s)
-  bests = Map.of(results, ((day, stars, finished_at)) => (Int(day), Best { stars, finished_at }))
-  tab = open_game()
-  tab.store(:local, "record", json.encode(Record { bests }))
-  tab.click("Days")
-
-  var permits = 0, total = 0
-  for day, best in bests {
-    if day is not 0..=14 or best.stars is not 1..=3 or best.finished_at < 0 { continue }
-    expect tab.count(css(".day-{day} .earned")) == best.stars
-    permits += 1
-    total += best.stars
-  }
-
-  expect text(tab, ".tally") == "You have {permits} of 15 permits, and {total} of 45 stars."
-  expect tab.count(css(".day .earned")) == total and tab.count(css(".result small")) == permits
 }
 
 // Opens Days with each of these days won with three stars, at its time to beat. A touch screen

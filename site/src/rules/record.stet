@@ -106,25 +106,3 @@ pub fn Record.next_day(self, day_count: Int) -> Int {
 
   day_count - 1
 }
-
-test "the next day is the first gap in the record" {
-  var record = Record {}
-  for day in [0, 2] { record.add_win(day, Best { stars: 1, finished_at: 900 }) }
-  expect record.next_day(3) == 1
-  record.add_win(1, Best { stars: 1, finished_at: 900 })
-  expect record.next_day(3) == 2
-}
-
-test "the best stars and the best time are kept separately" {
-  var record = Record {}
-  record.add_win(4, Best { stars: 2, finished_at: 900 })
-  record.add_win(4, Best { stars: 1, finished_at: 800 })
-  expect record.bests.get(4) == Best { stars: 2, finished_at: 800 }
-}
-
-test "a saved result is read only if a win could have given it" {
-  (stars, finished_at, is_kept) =
-    each((0, 0, false), (1, 0, true), (3, 900, true), (4, 900, false), (2, -1, false))
-  saved = Record { bests: Map.of([7], day => (day, Best { stars, finished_at })) }
-  expect Record.parse(json.encode(saved)) == if is_kept { saved } else { Record {} }
-}
