@@ -2,9 +2,7 @@ import json
 import random
 import test_tabs { BrowserTab, css, open_blank_tab, wait }
 import ../box_helpers { fits_across, holds, widened }
-import ../page_helpers {
-  choose_day, hurry_to_end, hurry_to_report, open_game, press_at, start_game, stroll_to, text,
-}
+import ../page_helpers { hurry_to_end, hurry_to_report, press_at, start_game, stroll_to, text }
 import ../rules/record { Record }
 
 with test_tabs
@@ -62,12 +60,6 @@ test "choosing today while watching a regular starts the player's own try" {
   expect text(tab, "[role=timer]") == "9:00" and tab.count(css(".walker .sneaker")) == 2
   tab.click("Start strolling")
   expect text(tab, ".big") == "Leave a shoe at Photo"
-}
-
-test "a drowsy clerk's pace is posted" {
-  tab = open_game()
-  choose_day(tab, 2)
-  expect text(tab, ".pace") == "15 min a folder"
 }
 
 // Opens Days with each of these days won with three stars, at its time to beat. A touch screen

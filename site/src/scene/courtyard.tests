@@ -1,7 +1,7 @@
 // On the first day, the lines start with these stacks of folders, from the front.
 //   Photo 2 3, Tax 1 1 1 2, Health 1 2 2 1 2 1, Records 2 3, Notary 2 1 2 2 3
 import test_tabs { css, open_tab, wait }
-import ../page_helpers { start_game }
+import ../page_helpers { choose_day, open_game, start_game, text }
 
 with test_tabs
 
@@ -19,6 +19,12 @@ test "each window shows the stamps that it needs" {
   ] {
     expect tab.count(css(".kiosk.desk-{desk} .needs .desk-{need}:not(.inked)")) == 1
   }
+}
+
+test "a drowsy clerk's pace is posted" {
+  tab = open_game()
+  choose_day(tab, 2)
+  expect text(tab, ".pace") == "15 min a folder"
 }
 
 test "every stack of folders is drawn, and has an owner" {
