@@ -1,7 +1,6 @@
 import ./calendar { days }
 import ./clock { time_of_day }
-
-type Act = stroll(ticks: u8) | press | back
+import ./random_play { Act, perform }
 
 // The day as it stands at `until`, before any press then, played from the morning.
 fn replay(office: Office, presses: [Int], until: Int) -> Visit {
@@ -17,23 +16,17 @@ fn replay(office: Office, presses: [Int], until: Int) -> Visit {
 test "going back gives the day that the earlier presses make" (day: u8, acts: List<Act>) {
   office = days[Int(day) % days.size].office()
   var attempt = Attempt(office), presses = List<Int>()
-  for act in acts {
-    match act {
-      :stroll(ticks) => for _ in 0..ticks { attempt.tick() }
-      :press => {
-        presses.push(attempt.visit.now)
-        attempt.press()
-      }
-      :back => {
-        stop = attempt.previous_stop()
-        attempt.go_back(stop)
-        presses.retain(at => at < stop * 60)
-        expect attempt.visit == replay(office, presses, stop * 60)
-      }
+  for done, act in acts {
+    if act == :press { presses.push(attempt.visit.now) }
+    stop_time = attempt.previous_stop() * 60
+    perform(edit attempt, act)
+    if act == :back {
+      presses.retain(at => at < stop_time)
+      expect attempt.visit == replay(office, presses, stop_time)
     }
-  }
 
-  expect attempt.is_helped == acts.has(:back)
+    expect attempt.is_helped == acts[..=done].any(made => made is :back | :ask)
+  }
 }
 
 test "Back goes by the minute on the clock, and not by the tick" {

@@ -1,12 +1,10 @@
 import ./clock { hour, minute }
-import ./plain_regular { muddle_through }
+import ./random_play { Act, muddle_through, perform }
 import ./visit { Happening }
 
 fn saved_and_reopened(day: Int, attempt: Attempt) -> Attempt? {
   json.decode<Bookmark>(json.encode(Bookmark(day, attempt))).reopen()
 }
-
-type Act = stroll(ticks: u8) | press | back | ask
 
 test "a try comes back whole, with its stops and its help, after any play" (
   day: u8,
@@ -14,15 +12,7 @@ test "a try comes back whole, with its stops and its help, after any play" (
 ) {
   number = Int(day) % days.size
   var attempt = Attempt(days[number].office())
-  for act in acts {
-    match act {
-      :stroll(ticks) => for _ in 0..ticks { attempt.tick() }
-      :press => attempt.press()
-      :back => attempt.go_back(attempt.previous_stop())
-      :ask => attempt.mark_helped()
-    }
-  }
-
+  for act in acts { perform(edit attempt, act) }
   expect saved_and_reopened(number, attempt) == if attempt.visit.is_over() { none } else { attempt }
 }
 

@@ -1,11 +1,10 @@
 // The regular again, written from README.md with no call to the planner. It tries every way of
 // pressing with the real rules, and gives up on one when a shoe that it left or kept is lost.
-import random
-import ./attempt { Attempt }
 import ./calendar { days }
 import ./circuit { Desk, nearest }
-import ./clock { hour, minute }
+import ./clock { minute }
 import ./planner { Plan, quickest_from }
+import ./random_play { muddle_through }
 import ./visit { Visit }
 
 // `counted_on` has the windows where a shoe was left or kept, and so has to earn its stamp.
@@ -55,18 +54,6 @@ fn soonest_wins(start: Visit) -> List<Trial> {
   }
 
   []
-}
-
-// Makes some of the day's best presses and a few careless ones, and stops at any tick.
-pub fn muddle_through(day: Int, seed: Int) -> Attempt {
-  var rng = random.new(seed), attempt = Attempt(days[day].office())
-  plan = days[day].plan()
-  for now in 0..rng.below(4 * hour) {
-    if plan.presses_at(now) and rng.below(4) > 0 or rng.below(300) == 0 { attempt.press() }
-    attempt.tick()
-  }
-
-  attempt
 }
 
 // The planner's way has to be among the soonest, and then the shortest, of all that were tried.

@@ -2,7 +2,7 @@ import ./calendar { days }
 import ./circuit { stretch }
 import ./clock { hour, minute, time_of_day }
 import ./fixtures { empty_office }
-import ./plain_regular { muddle_through }
+import ./random_play { muddle_through }
 import ./score { places_lost }
 
 test "on each day at 9:00, a regular gives the time to beat" {
