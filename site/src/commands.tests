@@ -89,6 +89,17 @@ test "hurrying triples the pace" {
   expect text(tab, "[role=timer]") == "10:32"
 }
 
+test "at the briefing, H turns Hurry on and P does nothing" {
+  set_time_limit(120s)
+  tab = open_game()
+  for key in ["h", "p"] { tab.press(key) }
+  expect tab.attribute("Hurry", "aria-pressed") == "true"
+  expect tab.attribute("Pause", "aria-pressed") == "false"
+  tab.click("Start strolling")
+  wait(10300ms)
+  expect text(tab, "[role=timer]") == "10:32"
+}
+
 test "a restart brings back the morning and both shoes, and waits" {
   tab = start_game()
   tab.press("space")

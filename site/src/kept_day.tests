@@ -194,6 +194,15 @@ test "an old tab that's looked at, restarted or closed leaves the day that was p
   expect opening() == kept_tuesday
 }
 
+test "carrying on or asking makes an old tab's day the kept one, before any time has passed" {
+  set_time_limit(120s)
+  old_tab = pause_monday_at_half_past()
+  for key in ["a", "escape"] { old_tab.press(key) }
+  pause_tuesday_at_twenty_past(another_tab())
+  old_tab.press(each("space", "a"))
+  expect opening() == "9:30 | Application to keep a goat | Carry on"
+}
+
 test "a restart in a second tab drops the day, unless the first has played on" {
   set_time_limit(120s)
   (first, second) = (pause_monday_at_half_past(), another_tab())

@@ -1,3 +1,4 @@
+import json
 import random
 import test_tabs { BrowserTab, css, open_blank_tab, wait }
 import ./page_helpers {
@@ -6,6 +7,7 @@ import ./page_helpers {
 }
 import ./rules/calendar { days }
 import ./rules/clock { minute, time_of_day }
+import ./rules/record { Best }
 
 with test_tabs
 
@@ -31,6 +33,14 @@ test "a slow win is saved with two stars, and the page reopens on the next day" 
   tab.click("Days")
   expect tab.count(css(".day-0 .earned")) == 2 and tab.count(css(".day .earned")) == 2
   expect text(tab, ".day-0 .result small") == "1:32"
+}
+
+test "with all fifteen days won, the page opens on the last" {
+  bests = Map.of(List.filled_by(15, day => day), day => (day, Best { stars: 1, finished_at: 1800 }))
+  tab = open_blank_tab()
+  tab.store(:local, "record", json.encode(Record { bests }))
+  tab.visit("/")
+  expect text(tab, ".briefing h2") == "Friday, week 3"
 }
 
 test "a day that's lost saves nothing" {
@@ -150,6 +160,45 @@ test "a win outlasts a kill even if the record can't be read, or there's no room
   reopened.set_storage_full(is_full)
   reopened.visit("/")
   expect tally(reopened) == "You have 1 of 15 permits, and 3 of 45 stars."
+}
+
+test "receipts give a day its best stars and time, after the opening day has been chosen" {
+  set_time_limit(120s)
+  tab = open_game()
+  for receipt in [
+    `{"bests":[[0,{"stars":2,"finished_at":1360}]]}`,
+    `{"bests":[[0,{"stars":1,"finished_at":1060}]]}`,
+  ] {
+    tab.store_file("win/{receipt}", receipt)
+  }
+
+  expect tab.stored(:local, "record") is none
+  tab.reload()
+  wait(1s)
+  expect text(tab, ".briefing h2") == "Get five stamps before closing"
+  expect tally(tab) == "You have 1 of 15 permits, and 2 of 45 stars."
+  tab.click("Days")
+  expect text(tab, ".day-0 .result small") == "12:32"
+  tab.reload()
+  expect text(tab, ".briefing h2") == "Tuesday, week 1"
+}
+
+test "a receipt has just its own win, and opening the page rewrites no record that has it" {
+  set_time_limit(120s)
+  tab = open_game()
+  tab.store(:local, "record", `{"bests":[[0,{"stars":3,"finished_at":1360}]]}`)
+  open_on(tab, nearly_won(0, true))
+  tab.click("Carry on")
+  wait(10s)
+  receipt = `{"bests":[[0,{"stars":1,"finished_at":1060}]]}`
+  expect tab.stored_file("win/{receipt}")?.text() == receipt
+
+  // A save would leave out the damaged result.
+  record = `{"bests":[[7,"won"],[0,{"stars":3,"finished_at":1060}]]}`
+  tab.store(:local, "record", record)
+  tab.reload()
+  wait(1s)
+  expect tab.stored(:local, "record") == record
 }
 
 test "a record and a kept day from before there were receipts are read" {

@@ -1,7 +1,7 @@
 import test_tabs { BrowserTab, css, wait }
 import ../page_helpers {
-  choose_day, hurry_to_end, hurry_to_report, open_game, perfect_monday, picture, play_day, press_at,
-  start_day, start_game, stroll_to, text,
+  another_tab, choose_day, hurry_to_end, hurry_to_report, open_game, perfect_monday, picture,
+  play_day, press_at, saved_bests, start_day, start_game, stroll_to, text,
 }
 
 with test_tabs
@@ -93,6 +93,41 @@ test "a regular's steps win one star, and the same presses by hand win three, wh
   expect_monday_won(tab, 3, 3)
   win_with_help(tab)
   expect_monday_won(tab, 1, 3)
+}
+
+test "a look at Ask is help, even if every press is then made by hand" {
+  set_time_limit(180s)
+  tab = start_game()
+  ask_at(tab, "9:03")
+  tab.click("Close")
+  tab.click("Carry on")
+  play_day(tab, perfect_monday)
+  expect text(tab, ".certificate p") == "As of 12:32, the bearer may keep a goat."
+  expect text(tab, "dialog .helped") == "With help: one star"
+  expect saved_bests(tab) == ["day 0: 1 stars, 12:32"]
+}
+
+test "asking in a second tab doesn't mark the first tab's try" {
+  set_time_limit(180s)
+  first = start_game()
+  stroll_to(first, "9:02")
+  first.press("p")
+  second = another_tab()
+  second.press("a")
+  expect text(second, ".helped") == "With help: one star"
+  second.close()
+
+  first.click("Carry on")
+  play_day(first, perfect_monday)
+  expect text(first, ".certificate p") == "As of 12:32, the bearer may keep a goat."
+  expect first.count(css(".merits .earned")) == 3 and text(first, ".helped") == ""
+}
+
+test "a regular's step leaves Hurry on" {
+  tab = start_game()
+  for key in ["h", "a"] { tab.press(key) }
+  tab.click("Take the next step")
+  expect text(tab, "[role=timer]") == "9:05" and tab.attribute("Hurry", "aria-pressed") == "true"
 }
 
 test "where a regular couldn't finish, Ask goes back to where they could" {

@@ -62,6 +62,22 @@ test "a regular shows how it's done, and the player gets no credit" {
   expect tab.count(css(".walker .sneaker")) == 2
 }
 
+test "Space carries on with a regular who's paused, and then stops watching" {
+  set_time_limit(180s)
+  tab = start_game()
+  hurry_to_report(tab)
+  tab.click("Watch a regular")
+  stroll_to(tab, "9:30")
+  tab.press("p")
+  expect text(tab, ".big") == "Carry on"
+  tab.press("space")
+  stroll_to(tab, "9:33")
+  expect text(tab, ".shoes b, .big") == "At Photo | On your foot | Stop watching, and try it"
+  tab.press("space")
+  expect text(tab, "[role=timer], .briefing h2") == "9:00 | Get five stamps before closing"
+  expect tab.stored(:local, "day") is none
+}
+
 test "restarting, trying again and watching a regular all keep to the day" {
   set_time_limit(180s)
   tab = start_day(2)
@@ -100,6 +116,20 @@ test "a report that's closed at once stays closed, and the next try's opens by i
   tab.click("Start strolling")
   hurry_to_end(tab)
   wait(5s)
+  expect text(tab, "dialog h2") == "Come back tomorrow"
+}
+
+test "the report doesn't open over Days, or once Days is closed, until it's asked for" {
+  set_time_limit(180s)
+  tab = start_game()
+  hurry_to_end(tab)
+  tab.press("d")
+  wait(5s)
+  expect text(tab, "dialog h2") == "Three weeks of paperwork"
+  tab.click("Close")
+  wait(5s)
+  expect tab.count(css("dialog")) == 0
+  tab.press("space")
   expect text(tab, "dialog h2") == "Come back tomorrow"
 }
 
