@@ -3,7 +3,6 @@ import ./kept_day
 import ./progress
 import ./rules/attempt { Attempt }
 import ./rules/calendar { days }
-import ./sound
 import ./speaker { Speaker }
 
 // A lap takes 20 seconds.
@@ -29,9 +28,6 @@ pub var is_watching = false
 // The part of the next tick that has gone by, which keeps the walk smooth.
 pub var tick_share = 0.0
 
-// How many entries of the visit's log have had their sound.
-var announced = @attempt.visit.log.size
-
 pub live day = days[@day_number]
 pub live visit = @attempt.visit
 pub live is_own_day_under_way = not @is_watching and @phase is :strolling | :paused
@@ -54,7 +50,6 @@ pub fn open_day(number: Int) {
   @phase = :ready
   @is_hurrying = false
   @is_watching = false
-  @announced = 0
   @tick_share = 0.0
 }
 
@@ -69,7 +64,6 @@ pub fn go_back(stop: Int) {
   @attempt.go_back(stop)
   @phase = :paused
   @is_hurrying = false
-  @announced = @visit.log.size
   @tick_share = 0.0
   keep_day()
 }
@@ -152,19 +146,6 @@ fn advance(seconds: F64) {
     @attempt.tick()
     keep_day()
   }
-}
-
-task announce_news {
-  restart on @visit.log.size
-
-  for entry in @visit.log[@announced..] { sound.announce(entry.what) }
-  @announced = @visit.log.size
-}
-
-task announce_end {
-  run while @phase == :over
-
-  sound.end_day(@visit.is_won())
 }
 
 task pause_when_away {

@@ -1,5 +1,6 @@
 // A few notes for each thing that happens.
 import storage
+import ./play
 import ./rules/visit { Happening }
 import ./speaker { Note, Speaker }
 
@@ -7,6 +8,24 @@ live saved_choice = storage.slot("has-sound", true)
 pub live is_on = @saved_choice.value
 
 pub fn toggle() { @saved_choice.set(not @is_on) }
+
+// How many entries of the visit's log have had their sound.
+var announced = play.visit.log.size
+
+// Going back or starting afresh only shortens the log, and then there's nothing new to hear.
+task announce_news {
+  restart on play.visit.log.size
+
+  log = play.visit.log
+  for entry in log[min(@announced, log.size)..] { announce(entry.what) }
+  @announced = log.size
+}
+
+task announce_end {
+  run while play.phase == :over
+
+  end_day(play.visit.is_won())
+}
 
 fn tune(pitches: [F64], step: F64) -> List<Note> {
   List.filled_by(pitches.size, i => Note {
@@ -17,7 +36,7 @@ fn tune(pitches: [F64], step: F64) -> List<Note> {
   })
 }
 
-pub fn announce(what: Happening) {
+fn announce(what: Happening) {
   perform(match what {
     :dropped => [Note { hertz: 260.0, bend: 0.4 }]
     :withdrawn | :fetched => [Note { hertz: 240.0, bend: 2.2 }]
@@ -27,7 +46,7 @@ pub fn announce(what: Happening) {
   })
 }
 
-pub fn end_day(is_won: Bool) {
+fn end_day(is_won: Bool) {
   if is_won {
     perform(tune([523.0, 659.0, 784.0, 1047.0, 784.0, 1047.0, 1319.0], 0.13))
   } else {
