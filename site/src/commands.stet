@@ -11,7 +11,7 @@ pub var overlay: Overlay? = none
 // The clock never runs behind a dialog.
 tested claim @overlay is none or play.phase != :strolling
 
-live has_report = play.phase == :over and not play.is_watching
+live has_report = play.button == :see_report
 
 // Whether the report has been opened since the day ended.
 var is_report_seen = false
@@ -30,7 +30,7 @@ pub const all: List<Command<Order>> = [
 
 pub fn obey(order: Order) {
   match order {
-    :press => if @has_report { open(:report) } else { play.press() }
+    :press => press_button()
     :pause => play.toggle_pause()
     :hurry => play.toggle_hurry()
     :back => if play.can_get_help { play.go_back(play.attempt.previous_stop()) }
@@ -41,6 +41,15 @@ pub fn obey(order: Order) {
     :sound => sound.toggle()
     :days => open(:days)
     :help => open(:help)
+  }
+}
+
+fn press_button() {
+  match play.button {
+    :start | :carry_on => play.carry_on()
+    :move_shoe => play.move_shoe()
+    :stop_watching => play.restart()
+    :see_report => open(:report)
   }
 }
 

@@ -14,6 +14,17 @@ const longest_frame_ms = 250.0
 
 pub type Phase = ready | strolling | paused | over
 
+// What the red button does next. Space and a click on the courtyard do the same.
+pub type Button = start | carry_on | move_shoe | stop_watching | see_report
+
+table button_for(phase: Phase, is_watching: Bool) -> Button {
+  :ready              | _     => :start
+  :paused             | _     => :carry_on
+  :strolling or :over | true  => :stop_watching
+  :strolling          | false => :move_shoe
+  :over               | false => :see_report
+}
+
 // This is read once, so the tab goes on with its own day whatever another keeps later.
 var resumed = kept_day.load()
 
@@ -30,6 +41,7 @@ pub var tick_share = 0.0
 
 pub live day = days[@day_number]
 pub live visit = @attempt.visit
+pub live button = button_for(@phase, @is_watching)
 pub live is_own_day_under_way = not @is_watching and @phase is :strolling | :paused
 
 // Whether Back and Ask do anything.
@@ -86,19 +98,13 @@ pub fn watch_a_regular() {
   @phase = :strolling
 }
 
-// The game's one button.
-pub fn press() {
-  if @is_watching and @phase != :paused {
-    restart()
-    return
-  }
+pub fn carry_on() {
+  @phase = :strolling
+  keep_day()
+}
 
-  match @phase {
-    :ready | :paused => @phase = :strolling
-    :strolling => @attempt.press()
-    :over => return
-  }
-
+pub fn move_shoe() {
+  @attempt.press()
   keep_day()
 }
 

@@ -5,9 +5,7 @@ import ../wording { move_label }
 // The label always says what a press will do. The button is never really disabled, since it would
 // lose the focus.
 pub view BigButton() {
-  live is_idle = play.phase == :strolling
-    and not play.is_watching
-    and play.visit.move() is not :drop(_) | :reclaim(_)
+  live is_idle = play.button == :move_shoe and play.visit.move() is not :drop(_) | :reclaim(_)
 
   <button
     class="big"
@@ -15,12 +13,12 @@ pub view BigButton() {
     aria-keyshortcuts="Space"
     on.click={commands.obey(:press)}
   >
-    match play.phase {
-      :ready => "Start strolling"
-      :strolling | :over if play.is_watching => "Stop watching, and try it"
-      :strolling => "{move_label(play.visit)}"
-      :paused => "Carry on"
-      :over => "See how it went"
+    match play.button {
+      :start => "Start strolling"
+      :carry_on => "Carry on"
+      :move_shoe => "{move_label(play.visit)}"
+      :stop_watching => "Stop watching, and try it"
+      :see_report => "See how it went"
     }
   </button>
 }
