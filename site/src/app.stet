@@ -32,14 +32,14 @@ fn hear_key(event: KeyEvent) {
 view Page() {
   <main class="light" on.keydown={hear_key(event)}>
     <div class="stage" role="presentation" on.click={commands.obey(:press)}>
-      <Courtyard key={play.day_number}/>
+      <Courtyard key={play.session.day_number}/>
       <News/>
       <HelpedTag/>
     </div>
     <Panel/>
     if commands.overlay is some(overlay) {
       match overlay {
-        :ask => <Ask attempt={play.attempt}/>
+        :ask => <Ask attempt={play.session.attempt}/>
         :days => <DayPicker/>
         :help => <Help/>
         :report => <Report visit={play.visit}/>
@@ -50,7 +50,7 @@ view Page() {
 
 view News() {
   <p class="news" role="status">
-    if play.phase == :paused {
+    if play.session.phase == :paused {
       <span>"Paused. Take your time."</span>
     } else if play.visit.log.last() is some(entry) and entry.is_news(play.visit.now) {
       <span key={play.visit.log.size}>{news(entry)}</span>

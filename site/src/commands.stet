@@ -9,7 +9,7 @@ pub type Overlay = ask | days | help | report
 pub var overlay: Overlay? = none
 
 // The clock never runs behind a dialog.
-tested claim @overlay is none or play.phase != :strolling
+tested claim @overlay is none or play.session.phase != :strolling
 
 live has_report = play.button == :see_report
 
@@ -33,7 +33,7 @@ pub fn obey(order: Order) {
     :press => press_button()
     :pause => play.toggle_pause()
     :hurry => play.toggle_hurry()
-    :back => if play.can_get_help { play.go_back(play.attempt.previous_stop()) }
+    :back => if play.can_get_help { play.go_back(play.session.attempt.previous_stop()) }
     :ask => if play.can_get_help {
       open(if @has_report { :report } else { :ask })
     }
@@ -46,8 +46,8 @@ pub fn obey(order: Order) {
 
 fn press_button() {
   match play.button {
-    :start | :carry_on => play.carry_on()
-    :move_shoe => play.move_shoe()
+    :start | :carry_on => play.apply(:stroll_on)
+    :move_shoe => play.apply(:press)
     :stop_watching => play.restart()
     :see_report => open(:report)
   }
@@ -56,7 +56,7 @@ fn press_button() {
 fn open(chosen: Overlay) {
   play.pause()
   @overlay = chosen
-  if chosen == :ask { play.mark_helped() }
+  if chosen == :ask { play.apply(:ask) }
   if chosen == :report { @is_report_seen = true }
 }
 
@@ -64,7 +64,7 @@ pub fn close_overlay() { @overlay = none }
 
 pub fn go_to_day(number: Int) {
   close_overlay()
-  if number == play.day_number and play.is_own_day_under_way { return }
+  if number == play.session.day_number and play.session.is_own_day_under_way() { return }
   play.open_day(number)
 }
 
@@ -75,7 +75,7 @@ pub fn go_back(stop: Int) {
 
 pub fn take_step(at: Int) {
   close_overlay()
-  play.take_step(at)
+  play.apply(:take_step(at))
 }
 
 pub fn watch_a_regular() {

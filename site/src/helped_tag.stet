@@ -2,5 +2,5 @@ import ./play
 
 // Shows only once the try has been helped.
 pub view HelpedTag() {
-  if play.attempt.is_helped { <p class="helped">"With help: one star"</p> }
+  if play.session.attempt.is_helped { <p class="helped">"With help: one star"</p> }
 }

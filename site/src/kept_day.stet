@@ -3,13 +3,14 @@
 import json
 import ./rules/attempt { Attempt }
 import ./rules/bookmark { Bookmark }
+import ./rules/session { Session }
 
 const storage_key = "day"
 
-// The day's number and the try, unless nothing that can be read is kept.
-pub fn load() -> (Int, Attempt)? {
+// Returns none if nothing that can be read is kept.
+pub fn load() -> Session? {
   bookmark = try stored()
-  (bookmark.day, try bookmark.reopen())
+  Session.resumed(bookmark.day, try bookmark.reopen())
 }
 
 fn stored() -> Bookmark? {

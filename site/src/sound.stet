@@ -22,7 +22,7 @@ task announce_news {
 }
 
 task announce_end {
-  run while play.phase == :over
+  run while play.session.phase == :over
 
   end_day(play.visit.is_won())
 }

@@ -26,7 +26,7 @@ pub view DayPicker() {
 }
 
 view DayTile(number: Int, best: Best?) {
-  live is_today = number == play.day_number
+  live is_today = number == play.session.day_number
   live stars = best?.stars else 0
 
   <button

@@ -15,25 +15,27 @@ import ../star { Star }
 import ./go_back { GoBack }
 
 pub view Report(visit: Visit) {
-  live has_next = visit.is_won() and play.day_number + 1 < days.size
+  live has_next = visit.is_won() and play.session.day_number + 1 < days.size
 
   <Dialog aria-label="The day’s report" on.close={commands.close_overlay()}>
     <Certificate visit={visit} permit={play.day.permit}/>
     <HelpedTag/>
     <ul class="merits">
       for merit in Merit.all {
-        <li><Star is_earned={earns(play.attempt, merit, play.par)}/>{merit_label(merit)}</li>
+        <li>
+          <Star is_earned={earns(play.session.attempt, merit, play.par)}/>{merit_label(merit)}
+        </li>
       }
     </ul>
     <ShoeChart visit={visit}/>
     <footer>
       <button class="ghost" on.click={commands.watch_a_regular()}>"Watch a regular"</button>
-      if not visit.is_won() { <GoBack attempt={play.attempt}/> }
-      <button class.primary={not @has_next} on.click={commands.go_to_day(play.day_number)}>
+      if not visit.is_won() { <GoBack attempt={play.session.attempt}/> }
+      <button class.primary={not @has_next} on.click={commands.go_to_day(play.session.day_number)}>
         "Try again"
       </button>
       if @has_next {
-        <button class="primary" on.click={commands.go_to_day(play.day_number + 1)}>
+        <button class="primary" on.click={commands.go_to_day(play.session.day_number + 1)}>
           "Next day"
         </button>
       }

@@ -17,9 +17,9 @@ pub view Panel() {
     </header>
     <div class="paperwork"><Form visit={play.visit} permit={play.day.permit}/></div>
     <div class="guidance">
-      if play.phase == :ready {
-        <Briefing number={play.day_number} day={play.day}/>
-      } else if play.phase != :over {
+      if play.session.phase == :ready {
+        <Briefing number={play.session.day_number} day={play.day}/>
+      } else if play.session.phase != :over {
         <Shoes visit={play.visit} has_chalk={play.day.has_chalk}/>
         <Advice visit={play.visit} has_chalk={play.day.has_chalk}/>
       }

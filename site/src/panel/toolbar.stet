@@ -5,8 +5,8 @@ import ../sound
 
 pub view Toolbar() {
   <div class="toolbar">
-    <Tool order={:pause} label="Pause" icon={icons.pause} is_on={play.phase == :paused}/>
-    <Tool order={:hurry} label="Hurry" icon={icons.fast_forward} is_on={play.is_hurrying}/>
+    <Tool order={:pause} label="Pause" icon={icons.pause} is_on={play.session.phase == :paused}/>
+    <Tool order={:hurry} label="Hurry" icon={icons.fast_forward} is_on={play.session.is_hurrying}/>
     <Tool order={:back} label="Back" icon={icons.rewind} is_idle={not play.can_get_help}/>
     <Tool order={:ask} label="Ask" icon={icons.message_circle} is_idle={not play.can_get_help}/>
     <Tool order={:restart} label="Restart" icon={icons.rotate_ccw}/>
