@@ -4,6 +4,7 @@ import ./dialogs/ask { Ask }
 import ./dialogs/day_picker { DayPicker }
 import ./dialogs/help { Help }
 import ./dialogs/report { Report }
+import ./frame_loop  // Nothing calls it, but its tasks start with the page.
 import ./helped_tag { HelpedTag }
 import ./panel/panel { Panel }
 import ./play

@@ -2,14 +2,6 @@
 import ./rules/calendar { days }
 import ./rules/session { Change, Session }
 import ./saving
-import ./speaker { Speaker }
-
-// A lap takes 20 seconds.
-const ticks_a_second = 15.0
-const hurry_factor = 3.0
-
-// A page that stalls picks up where it was, so that no turn goes by unseen.
-const longest_frame_ms = 250.0
 
 // This is read once, so the tab goes on with its own day whatever another keeps later.
 pub var session = saving.opening_session()
@@ -57,32 +49,4 @@ pub fn pass_time(ticks: F64) {
 pub fn end_day() {
   saving.finish(@session, @par)
   @session.end()
-}
-
-task stroll {
-  run while @session.phase == :strolling
-
-  await play_out_day()
-}
-
-fn play_out_day() {
-  // The clock and the saving of a win don't depend on a device that may be out of order.
-  claim never uses Speaker
-
-  var last_frame = await Window.next_frame()
-  while not @visit.is_over() {
-    frame = await Window.next_frame()
-    seconds = min(frame - last_frame, longest_frame_ms) / 1000.0
-    pass_time(seconds * ticks_a_second * if @session.is_hurrying { hurry_factor } else { 1.0 })
-    last_frame = frame
-  }
-
-  end_day()
-}
-
-task pause_when_away {
-  loop {
-    await Window.wait_for(["blur", "visibilitychange"])
-    pause()
-  }
 }
