@@ -68,13 +68,22 @@ pub fn Record.add_all(edit self, other: Record) {
   for day, best in other.bests { @add_win(day, best) }
 }
 
+// Whether adding the other record would gain no day, star or time.
+pub fn Record.covers(self, other: Record) -> Bool {
+  claim result == every day, win in other.bests { has_as_good(self, day, win) }
+
+  other.bests.all((day, win) => {
+    @bests.get(day) is some(best)
+      and best.stars >= win.stars
+      and best.finished_at <= win.finished_at
+  })
+}
+
 fn Record.add_win(edit self, day: Int, win: Best) {
-  claim @bests.get(day) is some(best) and is_as_good(best, win)
+  claim has_as_good(self, day, win)
 
   // Playing again never costs a star or a time.
-  claim every number, earlier in old @bests {
-    @bests.get(number) is some(best) and is_as_good(best, earlier)
-  }
+  claim every number, earlier in old @bests { has_as_good(self, number, earlier) }
 
   // Nor does it give one that wasn't earned, on this day or another.
   claim every other: Int { other == day or @bests.get(other) == (old @bests).get(other) }
@@ -90,12 +99,9 @@ fn Record.add_win(edit self, day: Int, win: Best) {
   }
 }
 
-spec fn is_as_good(one: Best, other: Best) -> Bool {
-  one.stars >= other.stars and one.finished_at <= other.finished_at
-}
-
 spec fn has_as_good(record: Record, day: Int, win: Best) -> Bool {
-  record.bests.get(day) is some(best) and is_as_good(best, win)
+  best = record.bests.get(day) else return false
+  best.stars >= win.stars and best.finished_at <= win.finished_at
 }
 
 // The first day that hasn't been won, or the last day if they all have.
