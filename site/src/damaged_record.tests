@@ -41,8 +41,10 @@ fn Written.text(self) -> Text {
 test "each saved result counts just as it would alone, whatever is saved beside it" (
   results: List<Written>,
 ) {
+  // Each is read here as the only result of a Record, and not as a pair like a damaged record's.
   alone = results
-    .filter_map(written => json.try_decode<(Int, Best)>(written.text()))
+    .filter_map(written => json.try_decode<Record>(`{"bests":[` + written.text() + "]}"))
+    .flat_map(record => record.bests.map((day, best) => (day, best)))
     .filter(((_, best)) => best.stars is 1..=3 and best.finished_at >= 0)
 
   parsed = Record.parse(`{"bests":[` + results.map(written => written.text()).join(",") + "]}")

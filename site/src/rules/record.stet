@@ -10,23 +10,30 @@ pub Best is Json
 pub data Record { bests: Map<Int, Best> = Map() }
 pub Record is Json
 
-// A record as it's saved, before any of its results has been read.
-data Unread { bests: List<json.RawJson> = [] }
-Unread is Json
-
 // Saved text may have been edited. A result that can't be read, or that no win could give, is left
 // out, and the rest are kept.
 pub fn Record.parse(text: Str) -> Record? {
-  unread = try json.try_decode<Unread>(text)
   var record = Record {}
-  for entry in unread.bests {
-    // Each is read as a Record of its own, since that's the type whose changes saved/ checks.
-    var alone = json.try_decode<Record>(json.encode(Unread { bests: [entry] })) else continue
-    alone.bests.retain((_, best) => 1 <= best.stars <= Merit.all.size and best.finished_at >= 0)
-    record.add_all(alone)
+  for (day, best) in try readable_results(text) {
+    if 1 <= best.stars <= Merit.all.size and best.finished_at >= 0 { record.add_win(day, best) }
   }
 
   record
+}
+
+// A Record as it's saved, with each day and its Best as a pair that hasn't been read yet.
+data Unread { bests: List<json.RawJson> = [] }
+Unread is Json
+
+// A sound record is read whole. Stet needs that reading, to check that no later change to Record or
+// Best loses what players have saved. A damaged one is read a result at a time.
+fn readable_results(text: Str) -> List<(Int, Best)>? {
+  if json.try_decode<Record>(text) is some(sound) {
+    return sound.bests.map((day, best) => (day, best))
+  }
+
+  unread = try json.try_decode<Unread>(text)
+  unread.bests.filter_map(pair => json.try_decode<(Int, Best)>(pair.text()))
 }
 
 pub fn Record.add_attempt(edit self, day: Int, attempt: Attempt, par: Int) {
