@@ -1,5 +1,5 @@
-// A browser that's killed can lose its last minute of local storage. So each win also has a receipt:
-// a Record with just that win, in a file that goes to the disk at once.
+// A browser that's killed can lose its last minute of local storage. So each win also has a
+// receipt: a Record with just that win, in a file that goes to the disk at once.
 import browser
 import json
 import ./rules/record { Record }
