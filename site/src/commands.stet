@@ -1,6 +1,7 @@
 // What the keys and the small buttons do, and which dialog is open.
 import widgets/shortcuts { Command }
 import ./play
+import ./rules/visit { Entry }
 import ./sound
 
 pub type Order = press | pause | hurry | back | ask | restart | sound | days | help
@@ -33,7 +34,7 @@ pub fn obey(order: Order) {
     :press => press_button()
     :pause => play.toggle_pause()
     :hurry => play.toggle_hurry()
-    :back => if play.can_get_help { play.go_back(play.session.attempt.previous_stop()) }
+    :back => if play.can_get_help { play.go_back_to_stop(play.session.attempt.previous_stop()) }
     :ask => if play.can_get_help {
       open(if @has_report { :report } else { :ask })
     }
@@ -68,14 +69,14 @@ pub fn go_to_day(number: Int) {
   play.open_day(number)
 }
 
-pub fn go_back(stop: Int) {
+pub fn go_back_to_stop(number: Int) {
   close_overlay()
-  play.go_back(stop)
+  play.go_back_to_stop(number)
 }
 
-pub fn take_step(at: Int) {
+pub fn take_step(step: Entry) {
   close_overlay()
-  play.apply(:take_step(at))
+  play.apply(:take_step(step))
 }
 
 pub fn watch_a_regular() {

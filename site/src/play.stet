@@ -29,8 +29,8 @@ pub fn open_day(number: Int) { leave_for(Session.briefing(number)) }
 pub fn restart() { open_day(@session.day_number) }
 pub fn watch_a_regular() { leave_for(Session.watching(@session.day_number)) }
 
-pub fn go_back(stop: Int) {
-  if stop == 0 { restart() } else { apply(:go_back(stop)) }
+pub fn go_back_to_stop(number: Int) {
+  if number == 0 { restart() } else { apply(:go_back(number)) }
 }
 
 pub fn pause() { @session.pause() }

@@ -34,7 +34,7 @@ pub view Ask(attempt: Attempt) {
       if @answer is none {
         <GoBack class="primary" attempt={attempt}/>
       } else if @answer?.steps.first() is some(step) {
-        <button class="primary" on.click={commands.take_step(step.at)}>"Take the next step"</button>
+        <button class="primary" on.click={commands.take_step(step)}>"Take the next step"</button>
       }
     </footer>
   </Dialog>

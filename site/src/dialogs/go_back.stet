@@ -7,7 +7,7 @@ import ../rules/regular { last_hopeful_stop }
 pub view GoBack(attempt: Attempt, ...button) {
   live stop = last_hopeful_stop(attempt)
 
-  <button on.click={commands.go_back(@stop)} ...>
+  <button on.click={commands.go_back_to_stop(@stop)} ...>
     "Go back to {time_of_day(attempt.stops[@stop].now)}"
   </button>
 }

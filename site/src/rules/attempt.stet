@@ -57,7 +57,7 @@ pub fn Attempt.tick(edit self) {
   if @visit.now == @stops.size * stretch { @stops.push(@visit) }
 }
 
-// Walks on without a press, until this time or the end of the day.
+// Walks on without a press, until this tick or the end of the day.
 pub fn Attempt.stroll_until(edit self, at: Int) {
   claim @is_helped == old @is_helped and keeps_stops(old self, self)
   claim identical(some(@visit), strolled(old @visit, at))

@@ -28,6 +28,7 @@ pub fn office_with_photo_line(stacks: [Int]) -> Office {
   made
 }
 
-pub fn stroll_until(edit playing: Visit, minutes: Int) {
+// The minutes are counted from opening.
+pub fn stroll_to_minute(edit playing: Visit, minutes: Int) {
   while playing.now < minutes * minute and not playing.is_over() { playing.tick() }
 }

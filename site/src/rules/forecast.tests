@@ -1,7 +1,7 @@
 import random
 import ./circuit { nearest }
 import ./clock { hour, minute }
-import ./fixtures { empty_office, office_with_photo_line, stroll_until }
+import ./fixtures { empty_office, office_with_photo_line, stroll_to_minute }
 import ./office { Office, Pace }
 
 // The player passes Photo from 68 to 72 minutes, so a 30-minute turn has to start after 38 minutes
@@ -31,7 +31,7 @@ test "only the folders ahead of your shoe count, less what's been done" {
   office.clerks[0].neighbors[2].comes_at = minute
   var visit = Visit(office)
   visit.press()
-  stroll_until(edit visit, 20)
+  stroll_to_minute(edit visit, 20)
   expect forecast(visit, :photo).start.usual == 50 * minute
   expect forecast(visit, :photo).meeting == 68 * minute
 }
@@ -52,7 +52,7 @@ test "a sure turn is never missed, and a hopeless one is never met" (
   office.clerks[Int(desk)].neighbors = crowd.gather(edit rng, pace, [:parcel, :pillow], 5 * hour)
 
   var visit = Visit(office), given = Set<Odds>()
-  stroll_until(edit visit, minutes)
+  stroll_to_minute(edit visit, minutes)
   given.add(forecast(visit, desk).odds)
   visit.press()
   while visit.spot(:left) is :in_line(_) and not visit.is_over() {

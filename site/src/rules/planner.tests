@@ -1,5 +1,5 @@
 import ./clock { hour, minute, time_of_day }
-import ./fixtures { early_birds, empty_office, office_with_photo_line, stroll_until }
+import ./fixtures { early_birds, empty_office, office_with_photo_line, stroll_to_minute }
 
 fn finish(office: Office, shoes: Int = 2) -> Text? {
   time_of_day((try quickest(office, shoes: shoes)).ends_at())
@@ -40,7 +40,7 @@ test "a good place is given up where that finishes sooner" {
   office.clerks[1].neighbors = early_birds([3, 3, 3, 3, 1])
   var visit = Visit(office)
   for minutes in [0, 12] {
-    stroll_until(edit visit, minutes)
+    stroll_to_minute(edit visit, minutes)
     visit.press()
   }
 

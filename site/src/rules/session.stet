@@ -1,6 +1,7 @@
 // What's on the screen: a try at one day, and how its clock is running.
 import ./attempt { Attempt }
 import ./calendar { days }
+import ./visit { Entry }
 
 pub type Phase = ready | strolling | paused | over
 
@@ -8,7 +9,7 @@ pub type Phase = ready | strolling | paused | over
 pub type Button = start | carry_on | move_shoe | stop_watching | see_report
 
 // Everything that counts as playing a day, and so makes it the kept one.
-pub type Change = stroll_on | press | tick | ask | go_back(stop: Int) | take_step(at: Int)
+pub type Change = stroll_on | press | tick | ask | go_back(stop_number: Int) | take_step(Entry)
 
 pub type Session {
   pub readonly day_number: Int,
@@ -65,12 +66,12 @@ pub fn Session.apply(edit self, change: Change) {
     :press => @attempt.press()
     :tick => @attempt.tick()
     :ask => @attempt.mark_helped()
-    :go_back(stop) => {
-      @attempt.go_back(stop)
+    :go_back(stop_number) => {
+      @attempt.go_back(stop_number)
       self = Session.resumed(@day_number, @attempt)
     }
-    :take_step(at) => {
-      @attempt.press_at(at)
+    :take_step(step) => {
+      @attempt.press_at(step.at)
       @tick_share = 0.0
     }
   }

@@ -1,16 +1,16 @@
 import ./calendar { days }
 import ./clock { time_of_day }
-import ./fixtures { early_birds, empty_office, office_with_photo_line, stroll_until }
+import ./fixtures { early_birds, empty_office, office_with_photo_line, stroll_to_minute }
 
 fn story(visit: Visit) -> List<Text> {
   visit.log.map(entry => "{time_of_day(entry.at)} {entry.what.name} {entry.desk.name}")
 }
 
 // The player passes Photo's counter from 8 to 12 minutes past each hour.
-fn drop_at_photo(take office: Office, until: Int) -> Visit {
+fn drop_at_photo(take office: Office, until_minute: Int) -> Visit {
   var visit = Visit(office)
   visit.press()
-  stroll_until(edit visit, until)
+  stroll_to_minute(edit visit, until_minute)
   visit
 }
 
@@ -44,7 +44,7 @@ test "a shoe that's set aside is fetched only at its own window, even by a baref
     (78, Spot.set_aside(:photo), Spot.worn),
     (90, Spot.set_aside(:photo), Spot.set_aside(:tax)),
   )
-  stroll_until(edit visit, minutes)
+  stroll_to_minute(edit visit, minutes)
   visit.press()
   expect visit.spot(:left) == left and visit.spot(:right) == right
 }
@@ -66,7 +66,7 @@ test "arriving with only some of the stamps loses the place" {
   office.clerks[0].needs = [:tax, :notary]
   var visit = drop_at_photo(office, 12)
   visit.press()
-  stroll_until(edit visit, 70)
+  stroll_to_minute(edit visit, 70)
   expect visit.has_stamp(:tax) and not visit.has_stamp(:photo)
   expect story(visit).last() == "10:08 turned_away photo"
   expect visit.line(:photo).places.is_empty() and visit.spot(:left) == :worn
@@ -77,7 +77,7 @@ test "a stamp that's earned while a shoe waits counts when its turn comes" {
   office.clerks[0].needs = [:tax]
   var visit = drop_at_photo(office, 12)
   visit.press()
-  stroll_until(edit visit, 70)
+  stroll_to_minute(edit visit, 70)
   expect visit.has_stamp(:photo)
 }
 
@@ -86,7 +86,7 @@ test "there's no third shoe" {
   office.clerks[1].neighbors = early_birds([3, 3])
   var visit = drop_at_photo(office, 12)
   visit.press()
-  stroll_until(edit visit, 24)
+  stroll_to_minute(edit visit, 24)
   expect visit.move() == :barefoot
   visit.press()
   expect story(visit) == ["9:00 dropped photo", "9:12 dropped tax"]
@@ -105,7 +105,7 @@ test "a shoe that's reclaimed and left again goes behind whoever came meanwhile"
 test "an eager press can't throw away a turn, or join a line that's done with" {
   var visit = drop_at_photo(empty_office(), 4)
   visit.press()
-  stroll_until(edit visit, 9)
+  stroll_to_minute(edit visit, 9)
   visit.press()
   expect story(visit) == ["9:00 dropped photo", "9:00 called photo", "9:08 stamped photo"]
 }
@@ -114,7 +114,7 @@ test "a neighbor waits for room in a full line, and the player needn't" {
   var visit = Visit(office_with_photo_line([1, 1, 1, 1, 1, 1, 1]))
   expect visit.line(:photo).places.size == 6
   visit.press()
-  stroll_until(edit visit, 20)
+  stroll_to_minute(edit visit, 20)
   expect visit.line(:photo).places.map(place => place.holder is :shoe(_))
     == [false, false, false, false, true, false]
 }
@@ -124,7 +124,7 @@ test "the fifth stamp wins only if it comes before closing" {
   var visit = Visit(Office { ..empty_office(), closes_at })
   for minutes in 12..=60 by 12 {
     visit.press()
-    stroll_until(edit visit, minutes)
+    stroll_to_minute(edit visit, minutes)
   }
 
   expect visit.is_over() and visit.is_won() == is_won and visit.now == 56 * minute
@@ -132,9 +132,9 @@ test "the fifth stamp wins only if it comes before closing" {
 
 test "a shoe that's called too early to be met can still be taken out" {
   var visit = Visit(days[2].office())
-  stroll_until(edit visit, 137)
+  stroll_to_minute(edit visit, 137)
   visit.press()
-  stroll_until(edit visit, 254)
+  stroll_to_minute(edit visit, 254)
   expect visit.line(:tax).called() == :left and visit.has_papers_for(:tax)
   visit.press()
   expect story(visit)[0] == "11:17 dropped tax" and story(visit).last() == "1:14 withdrawn tax"
@@ -143,7 +143,7 @@ test "a shoe that's called too early to be met can still be taken out" {
 test "a shoe can be taken out until it's called, however well timed it is" {
   var visit = drop_at_photo(office_with_photo_line([3, 3, 1]), 69)
   expect visit.move() == :reclaim(:left)
-  stroll_until(edit visit, 70)
+  stroll_to_minute(edit visit, 70)
   expect visit.move() == :keep_walking
 }
 
@@ -160,6 +160,6 @@ test "a press is ignored only if the turn and the day both last until the mat" {
   var visit = drop_at_photo(office, each(60, 67))
   expect visit.move() == expected
   expect walking_on_earns_stamp(visit) == (expected == :keep_walking)
-  stroll_until(edit visit, 72)
+  stroll_to_minute(edit visit, 72)
   expect visit.has_stamp(:photo) == (expected == :keep_walking)
 }
