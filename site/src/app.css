@@ -1,6 +1,12 @@
 main { display: grid; grid-template-columns: minmax(0, 1fr) 24rem; height: 100dvh; }
 
 .stage {
+  /* On an upright screen, the clock, the advice and the buttons need this between them. */
+  --panel-room: 26rem;
+
+  /* The form's boxes in one row are 4.7rem high in panel/form.css, and have 1rem round them. */
+  --one-row-room: 5.7rem;
+
   position: relative;
   min-height: 0;
   cursor: pointer;
@@ -42,11 +48,10 @@ main { display: grid; grid-template-columns: minmax(0, 1fr) 24rem; height: 100dv
 @media (orientation: portrait) {
   main { display: flex; flex-direction: column; height: auto; min-height: 100dvh; }
 
-  /* The clock, the advice and the buttons need 26rem between them. */
-  .stage { order: 1; height: clamp(10rem, 100dvh - 26rem, 85vw); }
+  .stage { order: 1; height: clamp(10rem, 100dvh - var(--panel-room), 85vw); }
 }
 
 /* A tall phone also shows the form's boxes, which panel/form.stet puts in one row. */
 @media (max-width: 40rem) and (min-height: 46rem) {
-  .stage { height: min(100dvh - 31.7rem, 85vw); }
+  .stage { height: min(100dvh - var(--panel-room) - var(--one-row-room), 85vw); }
 }

@@ -29,7 +29,8 @@ fn depth(office: Office, desk: Desk) -> Int {
   office.clerk(desk).needs.map(need => depth(office, need) + 1).max() else 0
 }
 
-fn box_center(office: Office, desk: Desk) -> Point {
+// The chart has a column for each depth.
+fn center_in_chart(office: Office, desk: Desk) -> Point {
   depths = Desk.all.map(other => depth(office, other))
   (column, columns) = (depths[Int(desk)], (depths.max() else 0) + 1)
   peers = Desk.all.filter(other => depths[Int(other)] == column)
@@ -41,16 +42,16 @@ fn box_center(office: Office, desk: Desk) -> Point {
 // The average height of the boxes that point to this one. Sorting by it keeps arrows from crossing.
 fn pull(office: Office, desk: Desk) -> F64 {
   needs = office.clerk(desk).needs
-  needs.sum(need => box_center(office, need).y) / F64(max(1, needs.size))
+  needs.sum(need => center_in_chart(office, need).y) / F64(max(1, needs.size))
 }
 
-fn row_center(office: Office, desk: Desk) -> Point {
+fn center_in_one_row(office: Office, desk: Desk) -> Point {
   column = Desk.all.sorted_by(other => depth(office, other)).find(desk) else panic("it's a desk")
   point(width * (F64(column) + 0.5) / F64(Desk.all.size), 42.0)
 }
 
-fn center(office: Office, desk: Desk) -> Point {
-  if @is_one_row { row_center(office, desk) } else { box_center(office, desk) }
+fn box_center(office: Office, desk: Desk) -> Point {
+  if @is_one_row { center_in_one_row(office, desk) } else { center_in_chart(office, desk) }
 }
 
 pub view Form(visit: Visit, permit: Str) {
@@ -68,8 +69,8 @@ pub view Form(visit: Visit, permit: Str) {
 }
 
 view Arrow(visit: Visit, need: Desk, desk: Desk) {
-  live from = center(visit.office, need)
-  live to = center(visit.office, desk)
+  live from = box_center(visit.office, need)
+  live to = box_center(visit.office, desk)
   live middle = (@from.x + @to.x) / 2.0
 
   // In one row, an arrow hops over the boxes between, and a longer one hops higher.
@@ -94,7 +95,7 @@ view StampBox(visit: Visit, desk: Desk) {
   <g
     class="box desk-{desk.name}"
     class.stamped={visit.has_stamp(desk)}
-    transform={center(visit.office, desk).translation()}
+    transform={box_center(visit.office, desk).translation()}
     role="listitem"
     aria-label={box_label(visit, desk)}
   >

@@ -1,7 +1,7 @@
 // One window's line of shoes and folders.
 import ../rules/circuit { Desk, nearest }
 import ../rules/forecast { load_left }
-import ../rules/line { Place }
+import ../rules/line { Neighbor, Place }
 import ../rules/office { Pace }
 import ../rules/visit { Visit }
 import ./layout { aside, in_line }
@@ -35,6 +35,10 @@ pub view Queue(visit: Visit, desk: Desk) {
   </g>
 }
 
+// `takes` is hidden from the player, and serves here only as a number that's random and stays with
+// its neighbor. OldShoe goes by its remainders, so no kind of shoe stands for a long turn.
+fn shoe_look(neighbor: Neighbor) -> Int { neighbor.takes }
+
 // `spent` is none unless it's this place's turn.
 view Holding(place: Place, spent: Int?, pace: Pace) {
   match place.holder {
@@ -42,7 +46,7 @@ view Holding(place: Place, spent: Int?, pace: Pace) {
       <g transform="translate(-8 -1)">
         <Belongings load={load_left(neighbor.load, pace, spent else 0)}/>
       </g>
-      <g transform="translate(17 5)"><OldShoe look={neighbor.takes}/></g>
+      <g transform="translate(17 5)"><OldShoe look={shoe_look(neighbor)}/></g>
     }
     :shoe(_) => <g class="yours" class.called={spent is not none}>
       <circle class="halo" cy="-10" r="26"/>
