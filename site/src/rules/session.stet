@@ -11,6 +11,14 @@ pub type Button = start | carry_on | move_shoe | stop_watching | see_report
 // Everything that counts as playing a day, and so makes it the kept one.
 pub type Change = stroll_on | press | tick | ask | go_back(stop_number: Int) | take_step(Entry)
 
+// Whether it sets the clock, which then stands exactly on a tick.
+pub fn Change.is_jump(self) -> Bool {
+  match self {
+    :go_back(_) | :take_step(_) => true
+    :stroll_on | :press | :tick | :ask => false
+  }
+}
+
 pub type Session {
   pub readonly day_number: Int,
   pub readonly attempt: Attempt,
@@ -19,9 +27,6 @@ pub type Session {
 
   // While the player watches, a regular does the pressing, and nothing is saved.
   pub readonly is_watching: Bool = false,
-
-  // The part of the next tick that has gone by, which keeps the walk smooth.
-  pub tick_share: F64 = 0.0,
 }
   // The page keeps the day after `apply`, so no other method may change the try.
   claim every pub method except [apply] {
@@ -70,10 +75,7 @@ pub fn Session.apply(edit self, change: Change) {
       @attempt.go_back(stop_number)
       self = Session.resumed(@day_number, @attempt)
     }
-    :take_step(step) => {
-      @attempt.press_at(step.at)
-      @tick_share = 0.0
-    }
+    :take_step(step) => @attempt.press_at(step.at)
   }
 }
 

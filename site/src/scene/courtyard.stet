@@ -27,7 +27,7 @@ pub view Courtyard() {
     }
     <Neighbors visit={play.visit}/>
     for desk in Desk.all { <Queue visit={play.visit} desk={desk}/> }
-    <Walker visit={play.visit} ticks={F64(play.visit.now) + play.session.tick_share}/>
+    <Walker visit={play.visit} ticks={F64(play.visit.now) + play.tick_share}/>
     if play.session.phase == :ready { <Introduction/> }
     <Verdicts visit={play.visit}/>
   </svg>

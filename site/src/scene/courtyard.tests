@@ -57,3 +57,23 @@ test "a called shoe stands at the front, in a ring that shows what's left of its
   expect tab.count(css("{front} .called")) == 1
   expect tab.attribute(css(front), "style") == "translate: 274px 786px;"
 }
+
+test "after a jump of the clock, the player stands just where a reload would put them" {
+  set_time_limit(120s)
+  tab = start_game()
+
+  // At this rate, the stroll stops partway through a tick.
+  tab.set_frame_rate(60)
+  wait(5030ms)
+  match each("step", "b", "r") {
+    "step" => {
+      tab.press("a")
+      tab.click("Take the next step")
+    }
+    key => tab.press(key)
+  }
+
+  place = tab.attribute(css(".walker"), "transform")
+  tab.reload()
+  expect place is not none and tab.attribute(css(".walker"), "transform") == place
+}
