@@ -7,7 +7,7 @@ import ./saving
 pub var session = saving.opening_session()
 
 // The part of the next tick that has gone by, which keeps the walk smooth. It's apart from the
-// session because it changes on every frame, and everything that reads the session would be checked.
+// session because it changes on every frame, which would slow all that reads the session.
 pub var tick_share = 0.0
 
 pub live day = days[@session.day_number]

@@ -1,5 +1,8 @@
+import ./attempt { Attempt }
 import ./circuit { nearest }
+import ./clock { time_of_day }
 import ./forecast { forecast }
+import ./score { stars }
 import ./visit { Visit }
 
 test "every day can be won by drops that look right, some made before the stamps are in hand" {
@@ -42,6 +45,21 @@ test "each day's regular presses at the same minutes as ever, and ends on the sa
     ([53, 77, 149, 125, 221], 1420),
     ([5, 101, 113, 209, 197], 1600),
   ]
+}
+
+// A window is the nearest from five minutes before a regular's press until seven minutes after it.
+type Slip = Int where -5 * minute <= it < 7 * minute
+
+test "README.md's Monday goes as shown, wherever along each line the shoe is left" (
+  slips: [Slip; 5],
+) {
+  var attempt = Attempt(days[0].office())
+  for i, minutes in [5, 41, 77, 113, 149] { attempt.press_at(minutes * minute + slips[i]) }
+  attempt.stroll_until(7 * hour)
+  stamps = attempt.visit.log.filter(entry => entry.what == :stamped)
+  expect stamps.map(entry => "{entry.desk.title} {time_of_day(entry.at)}")
+    == ["Photo 10:08", "Records 10:44", "Tax 11:20", "Notary 11:56", "Health 12:32"]
+  expect stars(attempt, days[0].plan().ends_at()) == 3
 }
 
 test "the planner can't finish any day with one shoe" {
