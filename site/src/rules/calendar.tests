@@ -62,6 +62,13 @@ test "README.md's Monday goes as shown, wherever along each line the shoe is lef
   expect stars(attempt, days[0].plan().ends_at()) == 3
 }
 
+test "on the second Wednesday, finer timing beats the regular by an hour" {
+  var attempt = Attempt(days[7].office())
+  for minutes in [59, 89, 143, 180, 227] { attempt.press_at(minutes * minute) }
+  attempt.stroll_until(7 * hour)
+  expect attempt.visit.is_won() and attempt.visit.now == days[7].plan().ends_at() - hour
+}
+
 test "the planner can't finish any day with one shoe" {
   expect quickest(days[each(0..days.size)].office(), shoes: 1) is none
 }
